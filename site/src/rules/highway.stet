@@ -1,0 +1,73 @@
+// One highway as the traveler finds it, made from nothing but its number.
+import random { Rng }
+import ./building { Building, Layer, Year, first_year, last_year }
+import ./directory { Business }
+import ./people { Chapter, Family }
+import ./simulation { Place }
+import ./weathering { singles_out }
+
+pub type RouteNumber = Int where 1 <= it <= 999, "Choose a number from 1 to 999."
+
+pub type Highway {
+  pub readonly number: RouteNumber,
+  pub readonly family: Family,
+  pub readonly directory: List<Business>,
+  pub readonly buildings: List<Building>,
+  pub readonly bypass_year: Year,
+  family_places: List<Place>,
+}
+  // Every sign on the road fits its own name, and no other in the directory.
+  claim every building in @buildings {
+    every layer in building.layers {
+      singles_out(layer.remains, layer.stay.business.name, @directory.map(listed => listed.name))
+    }
+  }
+
+pub fn Highway.new(number: RouteNumber) -> Highway {
+  var rng = random.stream(number, 0)
+  listed = directory.compile(edit rng)
+  family = Family(edit rng)
+  history = simulation.run(random.stream(number, 1), listed, family)
+
+  names = listed.map(business => business.name)
+  var buildings = List<Building>()
+  for building in history.buildings {
+    var worn = copy building
+    worn.weather(building.layers.map(layer => exposed_places(layer, edit rng)), names)
+    buildings.push(worn)
+  }
+
+  Highway {
+    number,
+    family,
+    directory: listed,
+    buildings,
+    bypass_year: history.bypass_year,
+    family_places: history.family_places,
+  }
+}
+
+// The weather gets at four tenths of the newest letters, and seven tenths of the oldest.
+fn exposed_places(layer: Layer, edit rng: Rng) -> List<Int> {
+  size = layer.remains.size
+  percent = 40 + 30 * (last_year - layer.stay.first) / (last_year - first_year)
+  rng.sample(List.filled_by(size, at => at), size * percent / 100)
+}
+
+pub fn Highway.layer(self, place: Place) -> read Layer { @buildings[place.lot].layers[place.depth] }
+
+pub fn Highway.place_of(self, chapter: Chapter) -> Place { @family_places[Int(chapter)] }
+
+pub fn Highway.chapter_at(self, place: Place) -> Chapter? {
+  Chapter.all.first_where(chapter => @place_of(chapter) == place)
+}
+
+// Every sign on the road, from the west and from the bare wall.
+pub fn Highway.places(self) -> List<Place> {
+  var places = List<Place>()
+  for lot, building in @buildings {
+    for depth in 0..building.layers.size { places.push(Place { lot, depth }) }
+  }
+
+  places
+}

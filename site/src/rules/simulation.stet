@@ -1,0 +1,187 @@
+// Sixty years of businesses opening, moving and failing, played out a year at a time.
+import random { Rng }
+import ./building { Building, Ending, Year, first_year, last_year }
+import ./directory { Business }
+import ./people { Chapter, Family }
+import ./times { Era, era_of }
+import ./trades { Trade }
+
+// A stranger won't take a wall that has this many coats. The family may add one more.
+const crowded_wall = 4
+const shortest_stay = 4
+const chance_of_moving = 0.06
+
+// Where a sign is. Lots count from the west, and depths from the bare wall.
+pub data Place { lot: Size, depth: Size }
+
+pub data History {
+  buildings: List<Building>,
+  family_places: List<Place>,  // One for each Chapter, in order.
+  bypass_year: Year,
+}
+
+// A business that's settled on before the first year, so that nobody else takes its name.
+data Plan { business: Business, year: Year }
+
+data Simulation {
+  rng: Rng,
+  family: Family,
+  unused: List<Business>,
+  history: History,
+  family_plans: List<Plan> = [],
+  builders: Map<Size, Plan> = Map(),
+}
+
+pub fn run(take rng: Rng, listed: [Business], family: Family) -> History {
+  var roofs: List<Trade> = Trade.all
+  rng.shuffle(edit roofs)
+  history = History {
+    buildings: roofs.map(trade => Building(trade)),
+    family_places: [],
+    bypass_year: rng.between(1965, 1969),
+  }
+
+  var simulation = Simulation { rng, family, unused: listed, history }
+  simulation.plan_family()
+  simulation.plan_builders()
+  for year in first_year..=last_year { simulation.live_through(year) }
+
+  simulation.history
+}
+
+fn Simulation.plan_family(edit self) {
+  var earlier_trades = List<Trade>()
+  for chapter in Chapter.all {
+    trades = people.trades_for(chapter).filter(trade => not earlier_trades.has(trade))
+    business = if @rng.choice(trades) is some(trade) {
+      @take_name(trade)
+    } else {
+      @family_plans[@family_plans.size - 1].business
+    }
+
+    earlier_trades.push(business.trade)
+    year = @opening_year(chapter)
+    @family_plans.push(Plan { business, year })
+  }
+}
+
+fn Simulation.opening_year(edit self, chapter: Chapter) -> Year {
+  match chapter {
+    :arrival => first_year
+    :kitchen => @rng.between(1937, 1940)
+    :expansion => @rng.between(1945, 1947)
+    :motel => @rng.between(1951, 1954)
+    :aftermath => @history.bypass_year + @rng.between(2, 4)
+    :homecoming => @rng.between(1979, 1983)
+  }
+}
+
+// The family builds its first place and the motel. Strangers build the rest.
+fn Simulation.plan_builders(edit self) {
+  for lot in 0..@history.buildings.size {
+    trade = @history.buildings[lot].built_as
+    if trade == :motel or trade == @family_plans[0].business.trade { continue }
+    plan = Plan { business: @take_name(trade), year: trade.since + @rng.below(4) }
+    @builders[lot] = plan
+  }
+}
+
+// Everything happens on New Year's Day, so whoever leaves had the year before as their last.
+fn Simulation.live_through(edit self, year: Year) {
+  if @family_plans.find_where(plan => plan.year == year) is some(index) {
+    @begin_chapter(Chapter.all[index], year)
+  }
+
+  era = era_of(year, @history.bypass_year)
+  for lot in 0..@history.buildings.size { @test_tenant(lot, year, era) }
+  for lot in 0..@history.buildings.size { @seek_tenant(lot, year, era) }
+}
+
+fn Simulation.begin_chapter(edit self, chapter: Chapter, year: Year) {
+  business = copy @family_plans[Int(chapter)].business
+  lot = @family_lot(chapter, business.trade, year)
+  if @history.family_places.last() is some(left) {
+    ending: Ending = match chapter {
+      :expansion => :moved(lot)
+      :aftermath => :failed
+      else => :sold
+    }
+
+    @history.buildings[left.lot].close(year - 1, ending)
+    @history.buildings[lot].close(year - 1, :sold)
+  }
+
+  @history.family_places.push(Place { lot, depth: @history.buildings[lot].layers.size })
+  @history.buildings[lot].open(business, @family.owner(chapter), year)
+}
+
+// The family never goes back to a building, and would sooner rent an empty one than buy one out.
+fn Simulation.family_lot(edit self, chapter: Chapter, trade: Trade, year: Year) -> Size {
+  if chapter is :arrival | :motel {
+    return @history.buildings.find_where(building => building.built_as == trade)
+      else panic("every trade has a lot")
+  }
+
+  var lots = @lots_where(building => building.is_standing(year - 1))
+  lots.retain(lot => not @history.family_places.any(place => place.lot == lot))
+  @rng.shuffle(edit lots)
+  lots.min_by(
+    lot => (not @history.buildings[lot].is_free_from(year), @history.buildings[lot].layers.size)
+  ) else panic("several buildings are up before the family first moves")
+}
+
+// A stranger's business may fail, or move to an empty building.
+fn Simulation.test_tenant(edit self, lot: Size, year: Year, era: Era) {
+  depth = @history.buildings[lot].layer_in(year) else return
+  if @history.family_places.has(Place { lot, depth }) { return }
+  stay = copy @history.buildings[lot].layers[depth].stay
+  if year - stay.first < shortest_stay { return }
+
+  if @rng.chance(era.failing) {
+    @history.buildings[lot].close(year - 1, :failed)
+  } else if @rng.chance(chance_of_moving) {
+    choices = @lots_where(
+      building => is_for_rent(building, year)
+        and building.layers.all(layer => layer.stay.business != stay.business)
+    )
+    to = @rng.choice(choices) else return
+    @history.buildings[lot].close(year - 1, :moved(to))
+    @history.buildings[to].open(stay.business, stay.owner, year)
+  }
+}
+
+fn Simulation.seek_tenant(edit self, lot: Size, year: Year, era: Era) {
+  business = @newcomer(lot, year, era) else return
+  owner = people.stranger(edit @rng)
+  @history.buildings[lot].open(business, owner, year)
+}
+
+fn Simulation.newcomer(edit self, lot: Size, year: Year, era: Era) -> Business? {
+  if @builders.get(lot) is some(plan) and plan.year == year { return plan.business }
+  if not is_for_rent(@history.buildings[lot], year) or not @rng.chance(era.opening) { return none }
+
+  trades = Trade.all.filter(
+    trade => trade.since <= year and @unused.any(business => business.trade == trade)
+  )
+  @take_name(try @rng.choice(trades))
+}
+
+fn is_for_rent(building: Building, year: Year) -> Bool {
+  building.is_standing(year) and building.is_free_from(year) and building.layers.size < crowded_wall
+}
+
+fn Simulation.lots_where(self, is_wanted: fn(Building) -> Bool) -> List<Size> {
+  var lots = List<Size>()
+  for lot, building in @history.buildings {
+    if is_wanted(building) { lots.push(lot) }
+  }
+
+  lots
+}
+
+fn Simulation.take_name(edit self, trade: Trade) -> Business {
+  business = @rng.choice(@unused.filter(other => other.trade == trade))
+    else panic("the directory has names to spare")
+  @unused.retain(other => other != business)
+  business
+}
