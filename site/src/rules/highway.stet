@@ -19,7 +19,7 @@ pub type Highway {
   // Every sign on the road fits its own name, and no other in the directory.
   claim every building in @buildings {
     every layer in building.layers {
-      singles_out(layer.remains, layer.stay.business.name, @directory.map(listed => listed.name))
+      singles_out(layer.remains, layer.stay.business.name, names_in(@directory))
     }
   }
 
@@ -29,7 +29,7 @@ pub fn Highway.new(number: RouteNumber) -> Highway {
   family = Family(edit rng)
   history = simulation.run(random.stream(number, 1), listed, family)
 
-  names = listed.map(business => business.name)
+  names = names_in(listed)
   var buildings = List<Building>()
   for building in history.buildings {
     var worn = copy building
@@ -52,6 +52,14 @@ fn exposed_places(layer: Layer, edit rng: Rng) -> List<Int> {
   size = layer.remains.size
   percent = 40 + 30 * (last_year - layer.stay.first) / (last_year - first_year)
   rng.sample(List.filled_by(size, at => at), size * percent / 100)
+}
+
+fn names_in(listed: [Business]) -> List<Text> { listed.map(business => business.name) }
+
+pub fn Highway.names(self) -> List<Text> { names_in(@directory) }
+
+pub fn Highway.has(self, place: Place) -> Bool {
+  place.lot < @buildings.size and place.depth < @buildings[place.lot].layers.size
 }
 
 pub fn Highway.layer(self, place: Place) -> read Layer { @buildings[place.lot].layers[place.depth] }

@@ -1,0 +1,92 @@
+// What the traveler has worked out about one highway, and what that lets her see.
+import json { Json }
+import ./highway { Highway }
+import ./people { Chapter }
+import ./simulation { Place }
+import ./weathering { Remains, first_clash, fits, fresh_paint }
+
+// A reading keeps the name, so that a note which doesn't match its wall counts for nothing.
+pub data Reading { lot: Size, depth: Size, name: Text }
+pub Reading is Json
+
+pub data Notes { readings: List<Reading> = [], is_key_returned: Bool = false }
+pub Notes is Json
+
+pub type Verdict = right | unlisted | wrong_length | clash(at: Size)
+
+// Holds a name up against a sign. This goes only by what she can see herself: the surviving letters
+// and the directory. It never looks at the answer.
+pub fn judge(road: Highway, place: Place, name: Str) -> Verdict {
+  require road.has(place)
+  spec layer = road.layer(place)
+  spec is_listed = road.names().has(name)
+
+  // No wrong name is accepted, and the right one is never refused.
+  claim (result == :right) == (is_listed and name == layer.stay.business.name)
+
+  // The reason that she's given is true.
+  claim (result == :unlisted) == not is_listed
+  claim if result == :wrong_length { name.size != layer.stay.business.name.size }
+  claim if result is :clash(at) {
+    at < name.size and layer.remains[at] is not none and layer.remains[at] != some(name[at])
+  }
+
+  remains = road.layer(place).remains
+  if not road.names().has(name) { return :unlisted }
+  if remains.size != name.size { return :wrong_length }
+  if first_clash(remains, name) is some(at) { :clash(at) } else { :right }
+}
+
+pub fn Notes.has_read(self, road: Highway, place: Place) -> Bool {
+  require road.has(place)
+
+  name = road.layer(place).stay.business.name
+  @readings.any(it => it.lot == place.lot and it.depth == place.depth and it.name == name)
+}
+
+pub fn Notes.write(edit self, place: Place, name: Str) {
+  reading = Reading { lot: place.lot, depth: place.depth, name }
+  if not @readings.has(reading) { @readings.push(reading) }
+}
+
+pub fn Notes.has_found(self, road: Highway, chapter: Chapter) -> Bool {
+  @has_read(road, road.place_of(chapter))
+}
+
+pub fn Notes.found_chapters(self, road: Highway) -> List<Chapter> {
+  Chapter.all.filter(chapter => @has_found(road, chapter))
+}
+
+// A year is recovered once she knows where the family was in it.
+pub fn Notes.has_recovered(self, road: Highway, year: Int) -> Bool {
+  Chapter.all.any(
+    chapter => @has_found(road, chapter) and road.layer(road.place_of(chapter)).stay.covers(year)
+  )
+}
+
+// The letters that she knows of a sign: all of them if she has read it, or else those that survive.
+pub fn Notes.known_letters(self, road: Highway, place: Place) -> Remains {
+  require road.has(place)
+  claim fits(result, road.layer(place).stay.business.name)
+  claim if @has_read(road, place) {
+    every mark in result { mark is not none }
+  } else {
+    result == road.layer(place).remains
+  }
+
+  layer = road.layer(place)
+  if @has_read(road, place) { fresh_paint(layer.stay.business.name) } else { layer.remains }
+}
+
+// The sign that lights up on this lot when she relights the strip in this year.
+pub fn Notes.lit_sign(self, road: Highway, lot: Size, year: Int) -> Place? {
+  require lot < road.buildings.size
+  claim if result is some(place) { place.lot == lot and road.has(place) }
+  claim every depth, layer in road.buildings[lot].layers {
+    (result == Place { lot, depth })
+      == (@has_recovered(road, year) and layer.stay.first <= year <= layer.stay.last)
+  }
+
+  if not @has_recovered(road, year) { return none }
+  Place { lot, depth: try road.buildings[lot].layer_in(year) }
+}

@@ -1,0 +1,56 @@
+import ./weathering { spell }
+
+// On Highway 54, the motel is the oldest sign on the third lot. It was open from 1952 to 1968.
+const motel = Place { lot: 2, depth: 0 }
+
+test "a wrong name is told why it's wrong" {
+  road = Highway(54)
+  expect spell(road.layer(motel).remains) == "M__AG_ L__G_"
+  expect judge(road, motel, "MIRAGE LODGE") == :right
+  expect judge(road, motel, "SUNSET LODGE") == :clash(0)
+  expect judge(road, motel, "VEGA CURIOS") == :wrong_length
+
+  // This fits the paint, but no such business was ever licensed.
+  expect judge(road, motel, "MANAGE LEDGE") == :unlisted
+  expect judge(road, motel, "") == :unlisted
+}
+
+test "finding the motel recovers just its years" {
+  road = Highway(54)
+  var notes = Notes {}
+  expect not notes.has_recovered(road, 1960)
+  notes.write(motel, "MIRAGE LODGE")
+  expect notes.found_chapters(road) == [:motel]
+  expect [1951, 1952, 1968, 1969].map(year => notes.has_recovered(road, year))
+    == [false, true, true, false]
+}
+
+test "a stranger's sign recovers no year" {
+  road = Highway(54)
+  var notes = Notes {}
+  notes.write(Place { lot: 2, depth: 2 }, "VEGA CURIOS")
+  expect notes.has_read(road, Place { lot: 2, depth: 2 })
+  expect not notes.has_read(road, Place { lot: 2, depth: 1 })
+  expect not notes.has_recovered(road, 1986)
+}
+
+test "a note that doesn't match its wall counts for nothing, and none is written twice" {
+  road = Highway(54)
+  var notes = Notes {}
+  notes.write(motel, "SUNSET LODGE")
+  notes.write(motel, "SUNSET LODGE")
+  notes.write(Place { lot: 99, depth: 99 }, "MIRAGE LODGE")
+  expect notes.readings.size == 2 and not notes.has_read(road, motel)
+}
+
+test "relighting shows each lot's sign of that year, with only the letters that she knows" {
+  road = Highway(54)
+  var notes = Notes {}
+  notes.write(motel, "MIRAGE LODGE")
+  expect notes.lit_sign(road, 2, 1968) == motel
+  expect notes.lit_sign(road, 1, 1966) == Place { lot: 1, depth: 0 }
+  expect notes.lit_sign(road, 1, 1967) is none  // It stood empty.
+  expect notes.lit_sign(road, 1, 1970) is none  // The year isn't recovered.
+  expect spell(notes.known_letters(road, motel)) == "MIRAGE LODGE"
+  expect spell(notes.known_letters(road, Place { lot: 1, depth: 0 })) == "_E_ H___ _A_TS"
+}
