@@ -1,0 +1,3 @@
+.clouds path { stroke: #fff6e2; stroke-width: 14; stroke-linecap: round; opacity: 0.55 }
+.interstate { stroke: #9b6a5c }
+.trucks { stroke: #f0e2cf }
