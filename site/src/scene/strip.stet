@@ -3,6 +3,7 @@ import ../rules/highway { Highway }
 import ./architecture { Shell, Sidings }
 import ./landscape { Distance, Road, Sky }
 import ./layout { building_line, lot_x }
+import ./paint { Wall }
 
 // The picture is far wider than any window, which crops its sides and shows its full height.
 pub view Strip(road: Highway, camera: F64) {
@@ -20,10 +21,12 @@ pub view Strip(road: Highway, camera: F64) {
       for lot, building in road.buildings key lot {
         <g
           class="lot"
+          data-lot={lot}
           data-roof={building.built_as.roof}
           transform="translate({lot_x(lot)} {building_line})"
         >
           <Shell trade={building.built_as} is_boarded={true}/>
+          <Wall building={building} lot={lot}/>
         </g>
       }
     </g>

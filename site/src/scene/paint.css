@@ -1,0 +1,10 @@
+.wall { opacity: 0.72 }
+.ground { fill-rule: evenodd; opacity: 0.74 }
+.rule { stroke: currentColor; stroke-width: 1.6; stroke-dasharray: 46 5 9 3 80 14 22 7; opacity: 0.55 }
+.emblem { opacity: 0.8 }
+
+.letters { fill: none; stroke: currentColor; stroke-linecap: square; stroke-linejoin: round }
+.painted { opacity: 0.9 }
+
+.holes circle { fill: #1f1512; stroke-width: 0.6 }
+.rust { stroke: #b4602c; stroke-width: 1.6; stroke-linecap: round; opacity: 0.55 }
