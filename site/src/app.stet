@@ -1,8 +1,13 @@
-import ./rules/highway { Highway }
-import ./scene/strip { Strip }
-
-const road = Highway(54)
+import ./panels/driving { Driving }
+import ./panels/route { Route }
+import ./panels/windshield { Windshield }
 
 view Page() {
-  <main style.height="100vh"><Strip road={road} camera={1460.0}/></main>
+  <main>
+    <div class="front-seat dark">
+      <Windshield/>
+      <Route/>
+      <section class="dashboard" aria-label="Dashboard"><Driving/></section>
+    </div>
+  </main>
 }

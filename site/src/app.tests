@@ -1,4 +1,5 @@
-import test_tabs { css, open_tab }
+import test_tabs { css, open_tab, wait }
+import ./rules/highway { Highway }
 
 test "the strip has ten buildings, each under its own roof" with test_tabs {
   tab = open_tab("/")
@@ -8,6 +9,7 @@ test "the strip has ten buildings, each under its own roof" with test_tabs {
 
 test "each wall is drawn with its coats in order, and each letter in its own place" with test_tabs {
   tab = open_tab("/")
+  road = Highway(54)
   for place in road.places() {
     coat = "[data-lot='{place.lot}'] .coat:nth-child({place.depth + 1})"
     remains = road.layer(place).remains
@@ -20,4 +22,26 @@ test "each wall is drawn with its coats in order, and each letter in its own pla
         == "translate({at * 16 + if mark is none { 5 } else { 0 }} 0)"
     }
   }
+}
+
+test "she drives from stop to stop, and no farther than the ends" with test_tabs {
+  tab = open_tab("/")
+  expect tab.is_disabled("West")
+  tab.click("East")
+  tab.click("East")
+  wait(4s)
+  expect tab.is_visible("Mile 3") and tab.is_visible("Row of gables · 3 coats of paint")
+  expect tab.attribute(css(".roadside"), "transform") == "translate(-1460 0)"
+  tab.click("Mile 10")
+  expect tab.is_disabled("East") and not tab.is_disabled("West")
+}
+
+test "she can turn round in the middle of a drive" with test_tabs {
+  tab = open_tab("/")
+  tab.click("Mile 10")
+  wait(500ms)
+  tab.click("Mile 2")
+  wait(5s)
+  expect tab.attribute(css(".roadside"), "transform") == "translate(-730 0)"
+  expect tab.attribute(css(".car"), "transform") == "translate(0 574) scale(-1 1)"
 }

@@ -1,12 +1,13 @@
 // The whole picture: the highway, seen from across the road.
 import ../rules/highway { Highway }
 import ./architecture { Shell, Sidings }
+import ./car { Car }
 import ./landscape { Distance, Road, Sky }
 import ./layout { building_line, lot_x }
 import ./paint { Wall }
 
 // The picture is far wider than any window, which crops its sides and shows its full height.
-pub view Strip(road: Highway, camera: F64) {
+pub view Strip(road: Highway, camera: F64, is_heading_west: Bool) {
   <svg
     viewBox="-1600 0 3200 {layout.height}"
     preserveAspectRatio="xMidYMax slice"
@@ -30,5 +31,6 @@ pub view Strip(road: Highway, camera: F64) {
         </g>
       }
     </g>
+    <Car traveled={camera} is_heading_west={is_heading_west}/>
   </svg>
 }

@@ -1,0 +1,16 @@
+.route {
+  display: grid; grid-auto-columns: minmax(0, 1fr); grid-auto-flow: column;
+  padding-inline: 0.5rem; border-bottom: 1px solid #ffffff1a; background: #1b1617;
+}
+
+button {
+  display: grid; justify-items: center; gap: 0.15rem; padding: 0.3rem 0 0.25rem;
+  border-bottom: 3px solid transparent; border-radius: 0; color: #bfb09c; font-size: 0.72rem; line-height: 1;
+}
+
+button:hover { background: #ffffff0d }
+button[aria-current="location"] { border-color: var(--amber); background: #ffffff14; color: #fff }
+
+svg { width: 100%; height: 2.3rem; opacity: 0.65 }
+button:hover svg, button[aria-current="location"] svg { opacity: 1 }
+span { display: flex; align-items: center; gap: 0.15rem }

@@ -1,0 +1,36 @@
+// Which highway she's on, and where she is along it.
+import ./rules/highway { Highway }
+import ./rules/motion { Motion }
+import ./scene/layout { lot_x }
+
+pub live road = Highway(54)
+
+// The lot that she's at, or is driving to.
+pub var stop: Size = 0
+pub var car = Motion {}
+pub var is_heading_west = false
+
+pub live building = @road.buildings[@stop]
+pub live is_at_west_end = @stop == 0
+pub live is_at_east_end = @stop == @road.buildings.size - 1
+pub live is_moving = @car != Motion { position: lot_x(@stop) }
+
+pub fn drive_to(lot: Int) {
+  if lot == @stop or not 0 <= lot < @road.buildings.size { return }
+  @is_heading_west = lot_x(lot) < @car.position
+  @stop = lot
+  if prefers_stillness() { @car = Motion { position: lot_x(lot) } }
+}
+
+fn prefers_stillness() -> Bool { Window.matches_media("(prefers-reduced-motion: reduce)") }
+
+task roll {
+  run while @is_moving
+
+  var last_frame = await Window.next_frame()
+  loop {
+    now = await Window.next_frame()
+    @car = @car.toward(lot_x(@stop), (now - last_frame) / 1000.0)
+    last_frame = now
+  }
+}
