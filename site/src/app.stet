@@ -1,4 +1,6 @@
 import ./panels/driving { Driving }
+import ./lens
+import ./panels/reading { Reading }
 import ./panels/route { Route }
 import ./panels/windshield { Windshield }
 
@@ -7,7 +9,9 @@ view Page() {
     <div class="front-seat dark">
       <Windshield/>
       <Route/>
-      <section class="dashboard" aria-label="Dashboard"><Driving/></section>
+      <section class="dashboard" aria-label="Dashboard">
+        if lens.is_close { <Reading/> } else { <Driving/> }
+      </section>
     </div>
   </main>
 }

@@ -1,6 +1,7 @@
 // Which highway she's on, and where she is along it.
 import ./rules/highway { Highway }
 import ./rules/motion { Motion }
+import ./rules/simulation { Place }
 import ./scene/layout { lot_x }
 
 pub live road = Highway(54)
@@ -10,7 +11,14 @@ pub var stop: Size = 0
 pub var car = Motion {}
 pub var is_heading_west = false
 
+var coats_peeled: Size = 0
+
 pub live building = @road.buildings[@stop]
+
+// The sign that she's reading, or will be when she looks closer.
+pub live place = Place { lot: @stop, depth: max(0, @building.layers.size - 1 - @coats_peeled) }
+pub live layer = @road.layer(@place)
+
 pub live is_at_west_end = @stop == 0
 pub live is_at_east_end = @stop == @road.buildings.size - 1
 pub live is_moving = @car != Motion { position: lot_x(@stop) }
@@ -19,10 +27,15 @@ pub fn drive_to(lot: Int) {
   if lot == @stop or not 0 <= lot < @road.buildings.size { return }
   @is_heading_west = lot_x(lot) < @car.position
   @stop = lot
+  @coats_peeled = 0
   if prefers_stillness() { @car = Motion { position: lot_x(lot) } }
 }
 
-fn prefers_stillness() -> Bool { Window.matches_media("(prefers-reduced-motion: reduce)") }
+pub fn peel_to(depth: Int) {
+  if 0 <= depth < @building.layers.size { @coats_peeled = @building.layers.size - 1 - depth }
+}
+
+pub fn prefers_stillness() -> Bool { Window.matches_media("(prefers-reduced-motion: reduce)") }
 
 task roll {
   run while @is_moving

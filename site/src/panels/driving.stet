@@ -1,5 +1,6 @@
 // The dashboard while she's driving.
 import icons { Icon }
+import ../lens
 import ../trip
 
 pub view Driving() {
@@ -13,6 +14,9 @@ pub view Driving() {
     <div class="pedals">
       <button disabled={trip.is_at_west_end} on.click={trip.drive_to(trip.stop - 1)}>
         <Icon name={icons.arrow_left}/>"West"
+      </button>
+      <button class="primary" on.click={lens.zoom_to_sign()}>
+        <Icon name={icons.zoom_in}/>"Stop and look"
       </button>
       <button disabled={trip.is_at_east_end} on.click={trip.drive_to(trip.stop + 1)}>
         "East"<Icon name={icons.arrow_right}/>

@@ -1,4 +1,5 @@
 // A map of the strip, with a stop for each building.
+import ../lens
 import ../scene/architecture { Shell }
 import ../trip
 
@@ -9,7 +10,10 @@ pub view Route() {
         class="plain"
         aria-label="Mile {lot + 1}"
         aria-current={if lot == trip.stop { "location" } else { "false" }}
-        on.click={trip.drive_to(lot)}
+        on.click={
+          lens.pull_back()
+          trip.drive_to(lot)
+        }
       >
         <svg viewBox="-350 -440 700 450" aria-hidden="true"><Shell trade={building.built_as}/></svg>
         <span>"{lot + 1}"</span>

@@ -3,8 +3,10 @@
 header {
   position: absolute; top: 0.9rem; left: 1.1rem;
   display: flex; align-items: center; gap: 0.75rem;
-  pointer-events: none;
+  pointer-events: none; transition: opacity 0.3s;
 }
+
+header.faded { opacity: 0 }
 
 h1 {
   margin: 0; color: #fffaf0; font: italic 700 1.5rem/1.1 var(--font-heading);

@@ -1,21 +1,19 @@
 // The picture, in a frame that can be swiped and zoomed.
-import extra/zoomable { Zoomable }
+import ../lens { Lens }
 import ../scene/strip { Strip }
 import ../trip
 
 pub view Windshield() {
   <section class="windshield">
-    <Zoomable
-      label="The roadside"
-      fills
-      most={6.0}
-      index={trip.stop}
-      count={trip.road.buildings.size}
-      on.swipe={trip.drive_to(value)}
-    >
-      <Strip road={trip.road} camera={trip.car.position} is_heading_west={trip.is_heading_west}/>
-    </Zoomable>
-    <header>
+    <Lens>
+      <Strip
+        road={trip.road}
+        camera={trip.car.position}
+        is_heading_west={trip.is_heading_west}
+        studied={if lens.is_close { trip.place } else { none }}
+      />
+    </Lens>
+    <header class.faded={lens.is_close}>
       <p class="shield" aria-label="Highway {trip.road.number}">
         <small>"Old"</small>"{trip.road.number}"
       </p>

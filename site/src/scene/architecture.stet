@@ -43,12 +43,13 @@ pub fn Opening.frame(self) -> Text {
   "{path}M{@x} -64h{@width}"
 }
 
-// A building with no sign on it.
-pub view Shell(trade: Trade, is_boarded: Bool = false) {
+// A building. Its children are painted on the wall, whose texture shows through them.
+pub view Shell(trade: Trade, children: view(), is_boarded: Bool = false) {
   look = look_of(trade)
 
   <path d="M-220 0L-262 14H196L220 0Z" fill="#5a3420" opacity="0.22"/>
   <rect x="-220" y="-220" width="440" height="220" fill={look.wall}/>
+  children()
   <rect x="-220" y="-220" width="440" height="220" fill={look.siding}/>
   <Roof trade={trade} wall={look.wall} trim={look.trim}/>
   <path d="M-220 -8H220" stroke="#4a2c1c" stroke-width="16" opacity="0.2"/>

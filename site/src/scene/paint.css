@@ -1,4 +1,10 @@
+.wall, .coat, .ground, .letters, .emblem { transition: opacity 0.6s }
 .wall { opacity: 0.72 }
+.wall.close { opacity: 1 }
+.coat.peeled { opacity: 0 }
+.close .coat:not(.studied) :is(.letters, .emblem) { opacity: 0.5 }
+.studied .ground { opacity: 0.88 }
+
 .ground { fill-rule: evenodd; opacity: 0.74 }
 .rule { stroke: currentColor; stroke-width: 1.6; stroke-dasharray: 46 5 9 3 80 14 22 7; opacity: 0.55 }
 .emblem { opacity: 0.8 }

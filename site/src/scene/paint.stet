@@ -1,7 +1,6 @@
 // The painted signs on one wall, each showing through the next.
 import icons { Icon }
-import math
-import random
+import random { Rng }
 import ../rules/building { Building, Layer }
 import ./layout { sign_height, sign_middle, sign_width }
 import ./lettering { Letter, emblem, fitting, pitch }
@@ -18,23 +17,28 @@ const brushes: List<Brush> = [
   Brush { ground: "#e5bc5a", ink: "#3a2a22", weight: 3.0, slant: 0 },
 ]
 
-// The coats are drawn in the order that they were painted.
-pub view Wall(building: Building, lot: Int) {
-  <g class="wall" transform="translate(0 {-sign_middle})">
+// The coats are drawn in the order that they were painted. Those over the `studied` one fade away.
+pub view Wall(building: Building, lot: Int, studied: Size?) {
+  <g class="wall" class.close={studied is not none} transform="translate(0 {-sign_middle})">
     for depth, layer in building.layers key depth {
-      <Coat layer={layer} lot={lot} depth={depth}/>
+      <Coat layer={layer} lot={lot} depth={depth} studied={studied}/>
     }
   </g>
 }
 
-view Coat(layer: Layer, lot: Int, depth: Int) {
+view Coat(layer: Layer, lot: Int, depth: Int, studied: Size?) {
   brush = brushes[(lot + depth) % brushes.size]
   trade = layer.stay.business.trade
 
   // Painters took the upper and the lower half in turn, and put the emblem at either end.
   side = if depth % 2 == 0 { 1 } else { -1 }
 
-  <g class="coat" data-depth={depth} color={brush.ink}>
+  <g
+    class="coat"
+    class.studied={studied == depth}
+    class.peeled={depth > (studied else depth)}
+    color={brush.ink}
+  >
     <path class="ground" d={peeling_ground(lot * 10 + depth, side)} fill={brush.ground}/>
     <path class="rule" d="M-198 {side * 47}H198M-198 {side * -47}H198"/>
     <g class="emblem" transform="translate({side * -177 - 19} {side * 19 - 19}) scale(1.6)">
@@ -65,32 +69,32 @@ view BoltHoles(at: Int) {
   </g>
 }
 
-// A coat's background, with ragged holes in it. The large ones are in the half that has none of
-// its own letters, where they uncover the name before.
+// A coat's background, with holes in it. It's torn in the half that has none of its own letters,
+// which uncovers the name before, and it has flaked all over.
 fn peeling_ground(seed: Int, side: Int) -> Text {
   var rng = random.new(seed)
   var path = "M{-sign_width / 2.0} {-sign_height / 2.0}h{sign_width}v{sign_height}h{-sign_width}Z"
-  for x in -165..=165 by 82 {
-    path += flake(edit rng, x + rng.between(-8, 8), -side * rng.between(24, 30), 46.0, 24.0)
-  }
-
-  for _ in 0..46 {
-    path += flake(edit rng, rng.between(-202, 202), rng.between(-50, 50), 5.0, 2.6)
+  split = rng.between(-90, 90)
+  path += tear(edit rng, rng.between(-204, -170), split - rng.below(14), -side * 24)
+  path += tear(edit rng, split + rng.below(14), rng.between(170, 204), -side * 24)
+  for _ in 0..70 {
+    path += "M{rng.between(-204, 198)} {rng.between(-51, 49)}l{rng.between(1, 5)} -1"
+    path += "l{rng.between(-1, 2)} {rng.between(1, 3)}l{rng.between(-4, -1)} 1Z"
   }
 
   path
 }
 
-fn flake(edit rng: random.Rng, x: Int, y: Int, across: F64, down: F64) -> Text {
-  corners = if across > 10.0 { 22 } else { 5 }
-  var path = ""
-  for corner in 0..corners {
-    angle = math.tau * F64(corner) / F64(corners)
-    reach = 0.72 + 0.28 * rng.float()
-    path += if corner == 0 { "M" } else { "L" }
-    path += "{(F64(x) + angle.cos() * across * reach).to_fixed(1)} "
-    path += (F64(y) + angle.sin() * down * reach).to_fixed(1)
+// A long hole, whose edges wander and then meet at each end.
+fn tear(edit rng: Rng, left: Int, right: Int, middle: Int) -> Text {
+  var upper = "", lower = "", above = 15, below = 15
+  for x in left..right by 4 {
+    taper = min(x - left, right - x)
+    above = (above + rng.between(-3, 3)).clamp(7, 22)
+    below = (below + rng.between(-3, 3)).clamp(7, 22)
+    upper += "L{x + rng.below(4)} {middle - min(above, taper)}"
+    lower = "L{x + rng.below(4)} {middle + min(below, taper)}{lower}"
   }
 
-  "{path}Z"
+  "M{left} {middle}{upper}{lower}Z"
 }

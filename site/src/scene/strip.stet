@@ -1,5 +1,6 @@
 // The whole picture: the highway, seen from across the road.
 import ../rules/highway { Highway }
+import ../rules/simulation { Place }
 import ./architecture { Shell, Sidings }
 import ./car { Car }
 import ./landscape { Distance, Road, Sky }
@@ -7,7 +8,7 @@ import ./layout { building_line, lot_x }
 import ./paint { Wall }
 
 // The picture is far wider than any window, which crops its sides and shows its full height.
-pub view Strip(road: Highway, camera: F64, is_heading_west: Bool) {
+pub view Strip(road: Highway, camera: F64, is_heading_west: Bool, studied: Place?) {
   <svg
     viewBox="-1600 0 3200 {layout.height}"
     preserveAspectRatio="xMidYMax slice"
@@ -26,8 +27,13 @@ pub view Strip(road: Highway, camera: F64, is_heading_west: Bool) {
           data-roof={building.built_as.roof}
           transform="translate({lot_x(lot)} {building_line})"
         >
-          <Shell trade={building.built_as} is_boarded={true}/>
-          <Wall building={building} lot={lot}/>
+          <Shell trade={building.built_as} is_boarded={true}>
+            <Wall
+              building={building}
+              lot={lot}
+              studied={if studied?.lot == lot { studied?.depth } else { none }}
+            />
+          </Shell>
         </g>
       }
     </g>

@@ -1,0 +1,20 @@
+import test_tabs { BrowserTab, css, open_tab, wait }
+
+// Few frames are drawn, since a test has no need to watch the car move.
+pub fn set_out() -> BrowserTab {
+  tab = open_tab("/")
+  tab.set_frame_rate(2)
+  tab
+}
+
+pub fn stop_at(tab: BrowserTab, mile: Int) {
+  tab.click("Mile {mile}")
+  wait(2s)
+  tab.click("Stop and look")
+  wait(2s)
+}
+
+// The letters in the boxes on the dashboard.
+pub fn rubbing(tab: BrowserTab) -> Text {
+  tab.texts(css(".rubbing span")).map(letter => if letter == "" { " " } else { letter }).join("")
+}

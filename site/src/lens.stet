@@ -1,0 +1,54 @@
+// How closely she's looking. Zooming in by any means is what stops her to read a wall.
+import page
+import extra/zoomable { Zoom, Zoomable }
+import ./scene/layout
+import ./trip
+
+const closest = 6.0
+const glide_ms = 450.0
+
+var zoom = Zoom()
+pub live is_close = @zoom.scale > 1.02
+
+pub fn zoom_to_sign() {
+  // The picture always shows its full height, so the frame's shape says how much width shows.
+  frame = page.rect(".windshield") else return
+  visible_width = layout.height * frame.width / max(frame.height, 1.0)
+  scale = (visible_width / (layout.sign_width + 56.0)).clamp(1.1, 3.6)
+  glide(Zoom(scale: scale, y: (layout.building_line - layout.sign_middle) / layout.height))
+}
+
+pub fn pull_back() { glide(Zoom()) }
+
+action glide(to: Zoom) {
+  restart if running
+
+  from = copy @zoom
+  start = await Window.next_frame()
+  var progress = if trip.prefers_stillness() { 1.0 } else { 0.0 }
+  while progress < 1.0 {
+    left = (1.0 - progress) * (1.0 - progress)
+    @zoom = Zoom(
+      scale: to.scale + (from.scale - to.scale) * left,
+      x: to.x + (from.x - to.x) * left,
+      y: to.y + (from.y - to.y) * left,
+    )
+    progress = (await Window.next_frame() - start) / glide_ms
+  }
+
+  @zoom = to
+}
+
+pub view Lens(children: view()) {
+  <Zoomable
+    label="The roadside"
+    fills
+    zoom={edit @zoom}
+    most={closest}
+    index={trip.stop}
+    count={trip.road.buildings.size}
+    on.swipe={trip.drive_to(value)}
+  >
+    children()
+  </Zoomable>
+}

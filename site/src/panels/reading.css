@@ -1,0 +1,25 @@
+.reading { display: grid; grid-template-columns: 12.5rem minmax(0, 1fr); gap: 1.25rem; height: 100% }
+
+.coats { display: flex; flex-direction: column; gap: 0.25rem }
+
+.coats button {
+  display: flex; flex: 0 1 2.6rem; align-items: center; justify-content: space-between; gap: 0.4rem;
+  min-height: 0; padding: 0 0.65rem; border-left: 3px solid #ffffff26; border-radius: 0.25rem;
+  background: #ffffff0d; color: #d9ccb8; font-size: 0.85rem;
+}
+
+.coats button:hover { background: #ffffff1f }
+.coats button[aria-pressed="true"] { border-color: var(--amber); background: #f2b04e2b; color: #fff }
+
+.sign { display: grid; align-content: start; gap: 0.55rem }
+header { display: flex; align-items: center; justify-content: space-between; gap: 0.5rem }
+.sign h2 { display: flex; align-items: center; gap: 0.5rem; color: var(--amber); font-size: 1rem }
+
+.rubbing { display: flex; gap: 3px; margin: 0; font: 700 clamp(0.95rem, 2vw, 1.4rem) / 2.3rem var(--font-typed) }
+
+.rubbing span {
+  flex: 0 1 1.9rem; min-width: 0; border-radius: 3px; background: #f1e6cc; color: #2a211d; text-align: center;
+}
+
+.rubbing .gap { flex-basis: 0.9rem; background: none }
+.rubbing .lost { background: #ffffff14; color: #a8988a }

@@ -1,0 +1,36 @@
+import test_tabs { css, wait }
+import ../helpers { rubbing, set_out, stop_at }
+
+with test_tabs
+
+test "she zooms in, and reads older names beneath newer ones" {
+  tab = set_out()
+  stop_at(tab, 3)
+  expect tab.texts(css(".coats button")) == ["Top coat", "1 down", "Oldest coat"]
+  expect rubbing(tab) == "V_GA _UR__S" and tab.is_visible("The emblem of a curio shop")
+  expect tab.count(css(".peeled")) == 0
+
+  tab.click("Oldest coat")
+  expect rubbing(tab) == "M__AG_ L__G_" and tab.is_visible("The emblem of a motel")
+  expect tab.count(css("[data-lot='2'] .peeled")) == 2
+  expect tab.count(css("[data-lot='2'] .studied:first-child")) == 1
+
+  tab.click("Back to the car")
+  wait(2s)
+  expect tab.count(css(".peeled")) == 0 and tab.is_visible("Stop and look")
+}
+
+test "driving off starts the next wall at its top coat" {
+  tab = set_out()
+  stop_at(tab, 3)
+  tab.click("Oldest coat")
+  stop_at(tab, 1)
+  expect rubbing(tab) == "SAG_ MA_KE_"
+}
+
+test "the picture's own zoom button stops her too" {
+  tab = set_out()
+  tab.click("Zoom in")
+  wait(2s)
+  expect rubbing(tab) == "SAG_ MA_KE_"
+}
