@@ -18,3 +18,10 @@ pub fn stop_at(tab: BrowserTab, mile: Int) {
 pub fn rubbing(tab: BrowserTab) -> Text {
   tab.texts(css(".rubbing span")).map(letter => if letter == "" { " " } else { letter }).join("")
 }
+
+pub fn guess(tab: BrowserTab, name: Str) {
+  tab.type("Name on the sign", name)
+  tab.press("enter")
+}
+
+pub fn verdict(tab: BrowserTab) -> Text { tab.texts(css(".sign [role=status]")).join("") }

@@ -2,6 +2,7 @@
 import page
 import extra/zoomable { Zoom, Zoomable }
 import ./scene/layout
+import ./journal
 import ./trip
 
 const closest = 6.0
@@ -46,7 +47,7 @@ pub view Lens(children: view()) {
     zoom={edit @zoom}
     most={closest}
     index={trip.stop}
-    count={trip.road.buildings.size}
+    count={journal.road.buildings.size}
     on.swipe={trip.drive_to(value)}
   >
     children()

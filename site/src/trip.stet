@@ -1,10 +1,8 @@
-// Which highway she's on, and where she is along it.
-import ./rules/highway { Highway }
+// Where she is along the highway.
+import ./journal
 import ./rules/motion { Motion }
 import ./rules/simulation { Place }
 import ./scene/layout { lot_x }
-
-pub live road = Highway(54)
 
 // The lot that she's at, or is driving to.
 pub var stop: Size = 0
@@ -13,18 +11,18 @@ pub var is_heading_west = false
 
 var coats_peeled: Size = 0
 
-pub live building = @road.buildings[@stop]
+pub live building = journal.road.buildings[@stop]
 
 // The sign that she's reading, or will be when she looks closer.
 pub live place = Place { lot: @stop, depth: max(0, @building.layers.size - 1 - @coats_peeled) }
-pub live layer = @road.layer(@place)
+pub live layer = journal.road.layer(@place)
 
 pub live is_at_west_end = @stop == 0
-pub live is_at_east_end = @stop == @road.buildings.size - 1
+pub live is_at_east_end = @stop == journal.road.buildings.size - 1
 pub live is_moving = @car != Motion { position: lot_x(@stop) }
 
 pub fn drive_to(lot: Int) {
-  if lot == @stop or not 0 <= lot < @road.buildings.size { return }
+  if lot == @stop or not 0 <= lot < journal.road.buildings.size { return }
   @is_heading_west = lot_x(lot) < @car.position
   @stop = lot
   @coats_peeled = 0

@@ -23,3 +23,7 @@ header { display: flex; align-items: center; justify-content: space-between; gap
 
 .rubbing .gap { flex-basis: 0.9rem; background: none }
 .rubbing .lost { background: #ffffff14; color: #a8988a }
+.rubbing .restored { background: var(--amber); color: #2a211d; transition: background 0.6s }
+.rubbing .clash { background: #c8402c; color: #fff }
+
+.record { margin: 0; font: 1.05rem/1.4 var(--font-heading) }

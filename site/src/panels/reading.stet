@@ -1,9 +1,14 @@
 // The dashboard while she's stopped at a wall.
 import icons { Icon }
+import ../guessing
+import ../journal
 import ../lens
+import ../rules/records
+import ../rules/simulation { Place }
 import ../rules/weathering
 import ../scene/lettering { emblem }
 import ../trip
+import ./naming { Naming }
 
 pub view Reading() {
   <div class="reading">
@@ -18,7 +23,12 @@ pub view Reading() {
           <Icon name={icons.car_front}/>"Back to the car"
         </button>
       </header>
-      <Rubbing letters={trip.layer.remains}/>
+      <Rubbing/>
+      if journal.has_read(trip.place) {
+        <Record/>
+      } else {
+        <Naming key={(journal.road.number, trip.place)}/>
+      }
     </div>
   </div>
 }
@@ -30,7 +40,12 @@ view Coats() {
   <div class="coats" role="group" aria-label="Coats of paint">
     for depth in reverse 0..count {
       <button class="plain" aria-pressed={depth == trip.place.depth} on.click={trip.peel_to(depth)}>
-        <span>{coat_name(count - 1 - depth, count)}</span>
+        if journal.has_read(Place { lot: trip.stop, depth }) {
+          <span>{records.in_title_case(trip.building.layers[depth].stay.business.name)}</span>
+          <Icon name={icons.check}/>
+        } else {
+          <span>{coat_name(count - 1 - depth, count)}</span>
+        }
       </button>
     }
   </div>
@@ -43,10 +58,28 @@ fn coat_name(peeled: Int, count: Int) -> Text {
 }
 
 // The sign as she copies it into her notebook, with a box for each letter.
-view Rubbing(letters: [u8?]) {
+view Rubbing() {
+  letters = journal.notebook.known_letters(journal.road, trip.place)
+
   <p class="rubbing" role="img" aria-label="The sign reads {weathering.spell(letters)}">
     for at, mark in letters key at {
-      <span class.gap={mark == ' '} class.lost={mark is none}>"{Char(mark else '_')}"</span>
+      <span
+        class.gap={mark == ' '}
+        class.lost={trip.layer.remains[at] is none}
+        class.restored={trip.layer.remains[at] != mark}
+        class.clash={guessing.attempt?.verdict == :clash(at)}
+      >
+        "{Char(mark else '_')}"
+      </span>
     }
+  </p>
+}
+
+view Record() {
+  stay = trip.layer.stay
+
+  <p class="record" role="status">
+    <strong>"{stay.owner}, {records.years(stay)}."</strong>
+    " {records.fate(stay, journal.road.bypass_year)}"
   </p>
 }

@@ -1,11 +1,13 @@
-// A map of the strip, with a stop for each building.
+// A map of the strip, with a stop for each building, and a dot for each of its signs.
 import ../lens
+import ../rules/simulation { Place }
 import ../scene/architecture { Shell }
+import ../journal
 import ../trip
 
 pub view Route() {
   <nav class="route" aria-label="Stops">
-    for lot, building in trip.road.buildings key lot {
+    for lot, building in journal.road.buildings key lot {
       <button
         class="plain"
         aria-label="Mile {lot + 1}"
@@ -16,7 +18,12 @@ pub view Route() {
         }
       >
         <svg viewBox="-350 -440 700 450" aria-hidden="true"><Shell trade={building.built_as}/></svg>
-        <span>"{lot + 1}"</span>
+        <span>
+          "{lot + 1}"
+          for depth in 0..building.layers.size {
+            <i class.read={journal.has_read(Place { lot, depth })}></i>
+          }
+        </span>
       </button>
     }
   </nav>

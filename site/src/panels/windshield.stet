@@ -1,21 +1,23 @@
 // The picture, in a frame that can be swiped and zoomed.
 import ../lens { Lens }
 import ../scene/strip { Strip }
+import ../journal
 import ../trip
 
 pub view Windshield() {
   <section class="windshield">
     <Lens>
       <Strip
-        road={trip.road}
+        road={journal.road}
+        notes={journal.notebook}
         camera={trip.car.position}
         is_heading_west={trip.is_heading_west}
         studied={if lens.is_close { trip.place } else { none }}
       />
     </Lens>
     <header class.faded={lens.is_close}>
-      <p class="shield" aria-label="Highway {trip.road.number}">
-        <small>"Old"</small>"{trip.road.number}"
+      <p class="shield" aria-label="Highway {journal.road.number}">
+        <small>"Old"</small>"{journal.road.number}"
       </p>
       <h1>"Signs on the Old Highway"</h1>
     </header>

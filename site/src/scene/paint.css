@@ -14,3 +14,6 @@
 
 .holes circle { fill: #1f1512; stroke-width: 0.6 }
 .rust { stroke: #b4602c; stroke-width: 1.6; stroke-linecap: round; opacity: 0.55 }
+
+.chalked { stroke-width: 1.3; stroke-linecap: round; stroke-dasharray: 1; animation: chalk 1.2s ease-out }
+@keyframes chalk { from { stroke-dashoffset: 1 } }

@@ -1,7 +1,10 @@
 // The painted signs on one wall, each showing through the next.
 import icons { Icon }
 import random { Rng }
-import ../rules/building { Building, Layer }
+import ../rules/building { Layer }
+import ../rules/highway { Highway }
+import ../rules/notes { Notes }
+import ../rules/simulation { Place }
 import ./layout { sign_height, sign_middle, sign_width }
 import ./lettering { Letter, emblem, fitting, pitch }
 
@@ -18,15 +21,18 @@ const brushes: List<Brush> = [
 ]
 
 // The coats are drawn in the order that they were painted. Those over the `studied` one fade away.
-pub view Wall(building: Building, lot: Int, studied: Size?) {
+pub view Wall(road: Highway, notes: Notes, lot: Size, studied: Size?) {
   <g class="wall" class.close={studied is not none} transform="translate(0 {-sign_middle})">
-    for depth, layer in building.layers key depth {
-      <Coat layer={layer} lot={lot} depth={depth} studied={studied}/>
+    for depth, layer in road.buildings[lot].layers key depth {
+      place = Place { lot, depth }
+      <Coat layer={layer} place={place} known={notes.known_letters(road, place)} studied={studied}/>
     }
   </g>
 }
 
-view Coat(layer: Layer, lot: Int, depth: Int, studied: Size?) {
+// She chalks in the `known` letters that the wall has lost.
+view Coat(layer: Layer, place: Place, known: List<u8?>, studied: Size?) {
+  (lot, depth) = (place.lot, place.depth)
   brush = brushes[(lot + depth) % brushes.size]
   trade = layer.stay.business.trade
 
@@ -53,7 +59,11 @@ view Coat(layer: Layer, lot: Int, depth: Int, studied: Size?) {
         match mark {
           some(' ') => continue
           some(letter) => <Letter class="painted" letter={letter} at={at}/>
-          none => <BoltHoles at={at}/>
+          none => if known[at] is some(letter) {
+            <Letter class="chalked" letter={letter} at={at} pathLength="1"/>
+          } else {
+            <BoltHoles at={at}/>
+          }
         }
       }
     </g>

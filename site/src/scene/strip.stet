@@ -1,5 +1,6 @@
 // The whole picture: the highway, seen from across the road.
 import ../rules/highway { Highway }
+import ../rules/notes { Notes }
 import ../rules/simulation { Place }
 import ./architecture { Shell, Sidings }
 import ./car { Car }
@@ -8,7 +9,7 @@ import ./layout { building_line, lot_x }
 import ./paint { Wall }
 
 // The picture is far wider than any window, which crops its sides and shows its full height.
-pub view Strip(road: Highway, camera: F64, is_heading_west: Bool, studied: Place?) {
+pub view Strip(road: Highway, notes: Notes, camera: F64, is_heading_west: Bool, studied: Place?) {
   <svg
     viewBox="-1600 0 3200 {layout.height}"
     preserveAspectRatio="xMidYMax slice"
@@ -29,7 +30,8 @@ pub view Strip(road: Highway, camera: F64, is_heading_west: Bool, studied: Place
         >
           <Shell trade={building.built_as} is_boarded={true}>
             <Wall
-              building={building}
+              road={road}
+              notes={notes}
               lot={lot}
               studied={if studied?.lot == lot { studied?.depth } else { none }}
             />

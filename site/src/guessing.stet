@@ -1,0 +1,26 @@
+// Trying a name against the sign that she's reading.
+import ./journal
+import ./rules/directory { as_lettered }
+import ./rules/notes { Verdict, judge }
+import ./rules/simulation { Place }
+import ./trip
+
+pub data Attempt { route: Int, place: Place, name: Text, verdict: Verdict }
+
+var latest: Attempt? = none
+
+// A verdict is only shown beside the sign that it was about.
+pub live attempt = if @latest?.place == trip.place and @latest?.route == journal.road.number {
+  @latest
+} else {
+  none
+}
+
+pub fn offer(typed: Str) {
+  name = as_lettered(typed)
+  if name.is_empty() or journal.has_read(trip.place) { return }
+
+  verdict = judge(journal.road, trip.place, name)
+  @latest = Attempt { route: journal.road.number, place: trip.place, name, verdict }
+  if verdict == :right { journal.write(trip.place, name) }
+}

@@ -1,0 +1,22 @@
+// What's kept between visits: which highway she's on, and her notes on each that she has driven.
+import json { Json }
+import storage
+import ./rules/highway { Highway, RouteNumber }
+import ./rules/notes { Notes }
+import ./rules/simulation { Place }
+
+data Glovebox { route: RouteNumber = 54, notebooks: Map<Int, Notes> = Map() }
+Glovebox is Json
+
+live glovebox = storage.slot("glovebox", Glovebox {})
+live route = @glovebox.value.route
+
+pub live road = Highway(@route)
+pub live notebook = @glovebox.value.notebooks.get(@route) else Notes {}
+
+pub fn has_read(place: Place) -> Bool { @notebook.has_read(@road, place) }
+
+pub fn write(place: Place, name: Str) {
+  number = copy @route
+  @glovebox.change(it => it.notebooks.get_or_insert(number, Notes {}).write(place, name))
+}
