@@ -9,7 +9,7 @@
   background: #251e1e;
 }
 
-main { display: grid; height: 100dvh; min-height: 36rem }
+main { display: grid; grid-template: minmax(0, 1fr) / minmax(0, 1fr) 24rem; height: 100dvh; min-height: 36rem }
 
 .front-seat {
   display: grid; grid-template: minmax(0, 1fr) auto 13rem / minmax(0, 1fr);

@@ -1,5 +1,6 @@
 import ./panels/driving { Driving }
 import ./lens
+import ./notebook/notebook { Notebook }
 import ./panels/reading { Reading }
 import ./panels/route { Route }
 import ./panels/windshield { Windshield }
@@ -13,5 +14,6 @@ view Page() {
         if lens.is_close { <Reading/> } else { <Driving/> }
       </section>
     </div>
+    <Notebook/>
   </main>
 }

@@ -1,5 +1,6 @@
 // Trying a name against the sign that she's reading.
 import ./journal
+import ./notebook/notebook
 import ./rules/directory { as_lettered }
 import ./rules/notes { Verdict, judge }
 import ./rules/simulation { Place }
@@ -22,5 +23,10 @@ pub fn offer(typed: Str) {
 
   verdict = judge(journal.road, trip.place, name)
   @latest = Attempt { route: journal.road.number, place: trip.place, name, verdict }
-  if verdict == :right { journal.write(trip.place, name) }
+  if verdict != :right { return }
+  journal.write(trip.place, name)
+
+  // Where the notebook is below the road, turning to it would scroll the wall out of sight.
+  chapter = journal.road.chapter_at(trip.place) else return
+  if Window.matches_media("(width >= 60rem)") { notebook.turn_to(chapter) }
 }

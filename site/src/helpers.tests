@@ -25,3 +25,9 @@ pub fn guess(tab: BrowserTab, name: Str) {
 }
 
 pub fn verdict(tab: BrowserTab) -> Text { tab.texts(css(".sign [role=status]")).join("") }
+
+pub fn read_sign(tab: BrowserTab, mile: Int, coat: Str, name: Str) {
+  stop_at(tab, mile)
+  tab.click(coat)
+  guess(tab, name)
+}

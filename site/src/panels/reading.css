@@ -27,3 +27,4 @@ header { display: flex; align-items: center; justify-content: space-between; gap
 .rubbing .clash { background: #c8402c; color: #fff }
 
 .record { margin: 0; font: 1.05rem/1.4 var(--font-heading) }
+.find { display: flex; align-items: center; gap: 0.4rem; color: #7fd6c8; font-weight: 700 }

@@ -3,6 +3,7 @@ import icons { Icon }
 import ../guessing
 import ../journal
 import ../lens
+import ../notebook/notebook
 import ../rules/records
 import ../rules/simulation { Place }
 import ../rules/weathering
@@ -82,4 +83,10 @@ view Record() {
     <strong>"{stay.owner}, {records.years(stay)}."</strong>
     " {records.fate(stay, journal.road.bypass_year)}"
   </p>
+  if journal.road.chapter_at(trip.place) is some(chapter) {
+    <div class="row">
+      <span class="find"><Icon name={icons.key_round}/>"One of theirs!"</span>
+      <button class="small" on.click={notebook.turn_to(chapter)}>"Read their story"</button>
+    </div>
+  }
 }

@@ -35,7 +35,11 @@ pub fn tell(road: Highway, chapter: Chapter) -> Text {
       + "and stayed on afterward to open the {name}."
   }
 
-  if chapter is :motel | :expansion { opening } else { "{opening} {recollection(stay.business.trade)}" }
+  if chapter is :motel | :expansion {
+    opening
+  } else {
+    "{opening} {recollection(stay.business.trade)}"
+  }
 }
 
 table recollection(trade: Trade) -> Str {

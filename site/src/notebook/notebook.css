@@ -1,0 +1,7 @@
+.notebook {
+  display: grid; grid-template: auto minmax(0, 1fr) auto / minmax(0, 1fr); min-height: 0;
+  background: #f5ecd7; box-shadow: inset 14px 0 14px -12px #4a301888; color: #2a211d;
+}
+
+.notebook :global([role="tablist"]) { padding: 0.4rem 1.4rem 0; border-color: #d6c7a6 }
+.leaf { margin: 0; padding: 1rem 1.4rem 1.5rem; overflow-y: auto }

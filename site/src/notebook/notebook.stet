@@ -1,0 +1,42 @@
+// Her notebook, which lies open on the passenger seat.
+import widgets/tabs
+import ../rules/people { Chapter }
+import ./history { FamilyHistory }
+import ./references { Directory, RoofGuide }
+
+pub table Section | label: Str {
+  family          | "Family"
+  directory       | "Directory"
+  roofs           | "Roofs"
+}
+
+var section = Section.family
+
+pub action turn_to(chapter: Chapter) {
+  restart if running
+
+  @section = :family
+  await next_draw()
+  Window.scroll_into_view("chapter-{chapter.name}")
+}
+
+pub view Notebook() {
+  <aside class="notebook light" aria-label="Notebook">
+    <tabs.Tabs
+      id="notebook"
+      aria-label="Notebook"
+      items={Section.all}
+      selected={@section}
+      on.select={@section = value}
+    >
+      view label(tab) { {tab.label} }
+    </tabs.Tabs>
+    <tabs.Panel id="notebook" class="leaf" key={@section}>
+      match @section {
+        :family => <FamilyHistory/>
+        :directory => <Directory/>
+        :roofs => <RoofGuide/>
+      }
+    </tabs.Panel>
+  </aside>
+}

@@ -1,0 +1,59 @@
+import test_tabs { css, wait }
+import ../helpers { read_sign, set_out, stop_at, verdict }
+
+with test_tabs
+
+test "the key is the first lead, and the motel leads both back and forward" {
+  tab = set_out()
+  expect tab.texts(css(".history text"))
+    == ["5", "MIRAGE LODGE", "DROP IN ANY MAILBOX", "HIGHWAY 54"]
+  expect tab.count(css(".lead")) == 1 and not tab.screen().contains("Haddad")
+  tab.click("I'm stuck")
+  expect tab.is_visible("Try mile 3.")
+
+  read_sign(tab, 3, "Oldest coat", "mirage lodge")
+  expect tab.is_visible("The Haddad family") and tab.is_visible("1 of 6 places found")
+  expect tab.texts(css(".dateline")) == ["1952–1968 · MIRAGE LODGE · mile 3"]
+  expect tab.has_text(css("article"), "opened, in 1966. They kept the sign lit through 1968")
+  expect tab.texts(css(".lead p")) == [
+    "A menu shows that after the war, Pearl had a bakery 6 miles east of the Mirage Lodge.",
+    "A clipping says that Maxine Haddad opened a garage, and painted its name straight over that "
+      + "of the Red Mesa Gifts.",
+  ]
+  expect tab.count(css(".nudge")) == 0
+}
+
+test "places that she stumbles on are put in the order of their years" {
+  tab = set_out()
+  read_sign(tab, 2, "Top coat", "skyview rocks")
+  read_sign(tab, 7, "Oldest coat", "star market")
+  expect tab.is_visible("One of theirs!")
+  read_sign(tab, 7, "Top coat", "oasis diner")
+  expect not tab.is_visible("One of theirs!")
+  expect tab.texts(css(".dateline"))
+    == ["1930–1936 · STAR MARKET · mile 7", "1980–1989 · SKYVIEW ROCKS · mile 2"]
+}
+
+test "the directory opens at the sign's trade, and its names can be tried only at a wall" {
+  tab = set_out()
+  tab.click("Directory")
+  expect tab.count(css(".directory button")) == 90 and tab.is_disabled("VEGA CURIOS")
+  stop_at(tab, 3)
+  expect tab.texts(css(".directory h3"))[0] == "Curio shops"
+  tab.click("VEGA CURIOS")
+  expect verdict(tab).starts_with("Wanda Fong") and tab.is_disabled("VEGA CURIOS")
+  expect tab.texts(css(".directory button:has(svg)")) == ["VEGA CURIOS"]
+
+  tab.click("Oldest coat")
+  tab.click("MIRAGE LODGE")
+  tab.click("Read their story")
+  wait(1s)
+  expect tab.is_visible("Twelve doors, twelve keys")
+}
+
+test "the guide says what each roof was built for" {
+  tab = set_out()
+  tab.click("Roofs")
+  expect tab.count(css(".roofs li")) == 10
+  expect tab.texts(css(".roofs li")).has("Windmill Built as a bakery")
+}
