@@ -12,7 +12,7 @@
 main { display: grid; grid-template: minmax(0, 1fr) / minmax(0, 1fr) 24rem; height: 100dvh; min-height: 36rem }
 
 .front-seat {
-  display: grid; grid-template: minmax(0, 1fr) auto 13rem / minmax(0, 1fr);
+  display: grid; grid-template: minmax(0, 1fr) auto 11.5rem / minmax(0, 1fr);
   min-width: 0; min-height: 0; background: #251e1e; color: #f4ead8;
 }
 

@@ -2,6 +2,8 @@ import ./panels/driving { Driving }
 import ./lens
 import ./notebook/notebook { Notebook }
 import ./panels/reading { Reading }
+import ./night
+import ./panels/relighting { Relighting }
 import ./panels/route { Route }
 import ./panels/windshield { Windshield }
 
@@ -11,7 +13,13 @@ view Page() {
       <Windshield/>
       <Route/>
       <section class="dashboard" aria-label="Dashboard">
-        if lens.is_close { <Reading/> } else { <Driving/> }
+        if night.year is some(year) {
+          <Relighting year={year}/>
+        } else if lens.is_reading {
+          <Reading/>
+        } else {
+          <Driving/>
+        }
       </section>
     </div>
     <Notebook/>

@@ -3,13 +3,14 @@ import page
 import extra/zoomable { Zoom, Zoomable }
 import ./scene/layout
 import ./journal
+import ./night
 import ./trip
 
 const closest = 6.0
 const glide_ms = 450.0
 
 var zoom = Zoom()
-pub live is_close = @zoom.scale > 1.02
+pub live is_reading = @zoom.scale > 1.02 and not night.is_on
 
 pub fn zoom_to_sign() {
   // The picture always shows its full height, so the frame's shape says how much width shows.

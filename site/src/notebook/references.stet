@@ -10,8 +10,8 @@ import ../trip
 
 // At a wall, the directory falls open at the trade whose emblem is on the sign.
 pub view Directory() {
-  live open_at = if lens.is_close { some(trip.layer.stay.business.trade) } else { none }
-  live can_try = lens.is_close and not journal.has_read(trip.place)
+  live open_at = if lens.is_reading { some(trip.layer.stay.business.trade) } else { none }
+  live can_try = lens.is_reading and not journal.has_read(trip.place)
   live seen = journal.road.places()
     .filter(place => journal.has_read(place))
     .map(place => journal.road.layer(place).stay.business)

@@ -1,3 +1,8 @@
-.driving { display: grid; align-content: center; justify-items: center; gap: 0.8rem; height: 100%; text-align: center }
-.pedals { display: flex; justify-content: center; gap: 0.6rem }
-.pedals button { min-height: 2.75rem; padding-inline: 1.1rem }
+.driving { display: grid; grid-template-columns: 1fr 1fr; align-items: center; gap: 1rem 2rem; height: 100% }
+.wheel { display: grid; justify-items: center; gap: 0.8rem; text-align: center }
+.pedals { display: flex; justify-content: center; gap: 0.5rem }
+.pedals button { min-height: 2.75rem }
+
+.progress { display: grid; gap: 0.6rem; max-width: 26rem; padding: 0.9rem 1rem; border-radius: 0.6rem; background: #1b1617 }
+.progress p { display: flex; flex-wrap: wrap; justify-content: space-between; gap: 0 1rem; margin: 0; color: #bfb09c; font-size: 0.85rem }
+.progress strong { color: #fff; font-size: 1.1rem }

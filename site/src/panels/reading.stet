@@ -10,6 +10,7 @@ import ../rules/weathering
 import ../scene/lettering { emblem }
 import ../trip
 import ./naming { Naming }
+import ./relighting { heyday, relight_stay }
 
 pub view Reading() {
   <div class="reading">
@@ -87,6 +88,9 @@ view Record() {
     <div class="row">
       <span class="find"><Icon name={icons.key_round}/>"One of theirs!"</span>
       <button class="small" on.click={notebook.turn_to(chapter)}>"Read their story"</button>
+      <button class="small" on.click={relight_stay(stay)}>
+        <Icon name={icons.moon_star}/>"Relight {heyday(stay)}"
+      </button>
     </div>
   }
 }

@@ -11,10 +11,12 @@ button {
 button:hover { background: #ffffff0d }
 button[aria-current="location"] { border-color: var(--amber); background: #ffffff14; color: #fff }
 
-svg { width: 100%; height: 2.3rem; opacity: 0.65 }
-button:hover svg, button[aria-current="location"] svg { opacity: 1 }
+svg { width: 100%; height: 2.3rem }
 span { display: flex; align-items: center; gap: 0.15rem }
 
 i { width: 5px; height: 5px; border-radius: 50%; background: #ffffff33 }
 i:first-of-type { margin-left: 0.15rem }
 i.read { background: var(--amber) }
+
+.dark-lot { opacity: 0.3 }
+.lit { stroke-width: 90; stroke-linecap: round }

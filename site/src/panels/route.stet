@@ -3,6 +3,8 @@ import ../lens
 import ../rules/simulation { Place }
 import ../scene/architecture { Shell }
 import ../journal
+import ../night
+import ../scene/neon { tube_color }
 import ../trip
 
 pub view Route() {
@@ -17,7 +19,13 @@ pub view Route() {
           trip.drive_to(lot)
         }
       >
-        <svg viewBox="-350 -440 700 450" aria-hidden="true"><Shell trade={building.built_as}/></svg>
+        <svg viewBox="-350 -440 700 450" aria-hidden="true">
+          <g class.dark-lot={night.is_on}><Shell trade={building.built_as}/></g>
+          if night.year is some(year)
+              and journal.notebook.lit_sign(journal.road, lot, year) is some(place) {
+            <path class="lit" d="M-170 -160H170" stroke={tube_color(lot, place.depth)}/>
+          }
+        </svg>
         <span>
           "{lot + 1}"
           for depth in 0..building.layers.size {

@@ -1,5 +1,6 @@
 // The picture, in a frame that can be swiped and zoomed.
 import ../lens { Lens }
+import ../night
 import ../scene/strip { Strip }
 import ../journal
 import ../trip
@@ -12,10 +13,11 @@ pub view Windshield() {
         notes={journal.notebook}
         camera={trip.car.position}
         is_heading_west={trip.is_heading_west}
-        studied={if lens.is_close { trip.place } else { none }}
+        studied={if lens.is_reading { trip.place } else { none }}
+        night_of={night.year}
       />
     </Lens>
-    <header class.faded={lens.is_close}>
+    <header class.faded={lens.is_reading}>
       <p class="shield" aria-label="Highway {journal.road.number}">
         <small>"Old"</small>"{journal.road.number}"
       </p>

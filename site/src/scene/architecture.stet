@@ -67,6 +67,23 @@ pub view Shell(trade: Trade, children: view(), is_boarded: Bool = false) {
   <path d="M-227 -97H227" stroke={look.trim} stroke-width="8"/>
 }
 
+// The tall sign beside a building, which has lost its face.
+pub view Pylon(lot: Int) {
+  <g fill="none" stroke="#7c4a34" stroke-linejoin="round">
+    <path d="M287 0V-304M250 -255H324" stroke-width="4"/>
+    <path d="M287 0V-206" stroke-width="8"/>
+    <path d={pylon_frame(lot)} stroke-width="5"/>
+  </g>
+}
+
+pub fn pylon_frame(lot: Int) -> Str {
+  match lot % 3 {
+    0 => "M287 -303a48 48 0 0 1 0 96a48 48 0 0 1 0 -96Z"
+    1 => "M287 -312L341 -255L287 -198L233 -255Z"
+    else => "M240 -294L338 -310L326 -214L250 -204Z"
+  }
+}
+
 // The textures that walls refer to. The page draws these once.
 pub view Sidings() {
   <g fill="none" stroke="#3a2014" stroke-opacity="0.17">

@@ -17,6 +17,24 @@ pub view Sky() {
   <rect x="-1600" width="3200" height="520" fill="url(#daylight)"/>
 }
 
+// The dark is laid over everything that doesn't give light.
+pub view Darkness(is_night: Bool) {
+  <linearGradient id="darkness" x2="0" y2="1">
+    <stop offset="0.1" stop-color="#070820" stop-opacity="0.98"/>
+    <stop offset="0.5" stop-color="#16123f" stop-opacity="0.92"/>
+    <stop offset="0.78" stop-color="#28124a" stop-opacity="0.8"/>
+    <stop offset="1" stop-color="#0c0926" stop-opacity="0.84"/>
+  </linearGradient>
+  <rect
+    class="darkness"
+    class.fallen={is_night}
+    x="-1600"
+    width="3200"
+    height="641"
+    fill="url(#darkness)"
+  />
+}
+
 // What's farther off slides by more slowly.
 pub view Distance(camera: F64, has_interstate: Bool) {
   <g class="clouds" transform="translate({-camera * 0.03} 0)">
@@ -60,13 +78,13 @@ pub view Road() {
   />
   <path d="M{west_end} 574H{east_end}" stroke="#d9b45c" stroke-width="3" stroke-dasharray="48 54"/>
   <path d={cracks} fill="none" stroke="#443c3c" stroke-width="1.5"/>
-  for lot in -4..13 { <Pole x={layout.lot_x(lot) + 372.0}/> }
+  for lot in -4..13 { <Pole x={layout.lot_x(lot) + 430.0}/> }
 }
 
 view Pole(x: F64) {
   span = layout.lot_width
 
-  <g transform="translate({x} 0)" fill="none" stroke="#6b4a38">
+  <g transform="translate({x} 0)" fill="none" stroke="#8a6752">
     <path d="M0 476V214" stroke-width="6"/>
     <path d="M-26 230H26M-20 250H20" stroke-width="4"/>
     <path d="M-22 227q{span / 2.0} 70 {span} 0M16 247q{span / 2.0} 84 {span} 0" opacity="0.55"/>

@@ -1,0 +1,43 @@
+// The year that she has relit, if any.
+import ./journal
+import ./rules/building { Year, first_year, last_year }
+
+pub var year: Year? = none
+pub var is_playing = false
+
+pub live is_on = @year is not none
+
+pub live recovered = List
+  .filled_by(last_year - first_year + 1, i => first_year + i)
+  .filter(each_year => journal.notebook.has_recovered(journal.road, each_year))
+
+pub fn relight(chosen: Year) {
+  @year = chosen
+  @is_playing = false
+}
+
+pub fn end() {
+  @year = none
+  @is_playing = false
+}
+
+// Playing from the last recovered year starts again from the first.
+pub fn toggle_play() {
+  @is_playing = not @is_playing
+  if @is_playing and next_year() is none { @year = @recovered.first() else return }
+}
+
+fn next_year() -> Year? {
+  try @recovered.first_where(later => later > (@year else last_year))
+}
+
+task let_years_pass {
+  run while @is_playing
+
+  while next_year() is some(next) {
+    await sleep(700ms)
+    @year = next
+  }
+
+  @is_playing = false
+}

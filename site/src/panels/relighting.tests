@@ -1,0 +1,91 @@
+import test_tabs { BrowserTab, css, wait }
+import ../helpers { read_sign, set_out }
+
+with test_tabs
+
+fn relight_motel() -> BrowserTab {
+  tab = set_out()
+  read_sign(tab, 3, "Oldest coat", "mirage lodge")
+  tab.click("Relight 1960")
+  wait(2s)
+  tab
+}
+
+fn lit_lots(tab: BrowserTab) -> List<Int> {
+  List.filled_by(10, lot => lot).filter(lot => tab.count(css("[data-lit='{lot}']")) == 1)
+}
+
+fn neon(tab: BrowserTab, lot: Int, size: Int) -> Text {
+  var lit = ""
+  for at in 0..size {
+    tube = css("[data-lit='{lot}'] .core [data-at='{at}']")
+    lit += if tab.count(tube) == 0 { "_" } else { tab.attribute(tube, "data-letter") else "?" }
+  }
+
+  lit
+}
+
+fn year(tab: BrowserTab) -> Text { tab.texts(css(".relighting h2")).join("") }
+
+test "nothing can be relit until she has found the family" {
+  tab = set_out()
+  read_sign(tab, 3, "Top coat", "vega curios")
+  tab.click("Back to the car")
+  wait(2s)
+  expect tab.texts(css(".progress p span")) == ["1 of 34 signs read", "0 of 60 years recovered"]
+  expect not tab.is_visible("Relight the strip")
+
+  read_sign(tab, 3, "Oldest coat", "mirage lodge")
+  tab.click("Back to the car")
+  wait(2s)
+  expect tab.texts(css(".progress p span")) == ["2 of 34 signs read", "17 of 60 years recovered"]
+  expect tab.count(css(".band .recovered")) == 17
+  tab.click("Relight the strip")
+  expect year(tab) == "1960"
+}
+
+test "a relit year has that year's businesses, and only the letters that she knows" {
+  tab = relight_motel()
+  expect lit_lots(tab) == [1, 2, 4, 5, 6, 7, 8, 9] and tab.count(css(".route .lit")) == 8
+  expect neon(tab, 2, 12) == "MIRAGE LODGE" and neon(tab, 1, 14) == "_E_ H___ _A_TS"
+  expect tab.count(css(".lot")) == 9 and tab.count(css(".interstate")) == 0
+  expect tab.is_visible("The boom years · 4,200 cars a day · 8 open")
+
+  tab.type("Year", "1967")
+  expect lit_lots(tab) == [0, 2, 6, 7, 8] and tab.count(css(".interstate")) == 1
+  expect tab.is_visible("After the interstate · 150 cars a day · 5 open")
+}
+
+test "the caption says what's at each stop" {
+  tab = relight_motel()
+  expect tab.is_visible("Mile 3: Mirage Lodge, kept by Anton and Pearl Haddad")
+  tab.click("Mile 1")
+  expect tab.is_visible("Mile 1: nothing but sagebrush yet")
+  tab.click("Mile 2")
+  expect tab.is_visible("Mile 2: an ice cream stand whose sign you haven't read")
+  tab.click("Mile 4")
+  expect tab.is_visible("Mile 4: standing empty")
+  tab.click("Drive to the family's Mirage Lodge")
+  expect tab.is_visible("Mile 3: Mirage Lodge, kept by Anton and Pearl Haddad")
+}
+
+test "a year that she hasn't recovered stays dark" {
+  tab = relight_motel()
+  tab.type("Year", "1951")
+  expect lit_lots(tab).is_empty() and tab.has_text(css(".relighting"), "the strip stays dark")
+  tab.type("Year", "1952")
+  expect lit_lots(tab).has(2)
+}
+
+test "playing runs through the recovered years, and leaving stops it" {
+  tab = relight_motel()
+  tab.type("Year", "1966")
+  tab.click("Play")
+  wait(3s)
+  expect year(tab) == "1968"
+  tab.click("Play")
+  expect year(tab) == "1952" and tab.is_visible("Pause")
+  tab.click("Back to today")
+  wait(3s)
+  expect tab.is_visible("Stop and look") and lit_lots(tab).is_empty()
+}
