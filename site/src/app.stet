@@ -1,5 +1,6 @@
 import ./panels/driving { Driving }
 import ./lens
+import ./notebook/ending { LastDoor }
 import ./notebook/notebook { Notebook }
 import ./panels/reading { Reading }
 import ./night
@@ -23,5 +24,6 @@ view Page() {
       </section>
     </div>
     <Notebook/>
+    <LastDoor/>
   </main>
 }

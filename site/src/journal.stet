@@ -20,3 +20,8 @@ pub fn write(place: Place, name: Str) {
   number = copy @route
   @glovebox.change(it => it.notebooks.get_or_insert(number, Notes {}).write(place, name))
 }
+
+pub fn note_the_visit() {
+  number = copy @route
+  @glovebox.change(it => it.notebooks.get_or_insert(number, Notes {}).has_knocked = true)
+}

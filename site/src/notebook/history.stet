@@ -5,6 +5,7 @@ import ../rules/leads
 import ../rules/people { Chapter }
 import ../rules/records
 import ../rules/story
+import ./ending { Ending }
 import ./key { MotelKey }
 
 pub view FamilyHistory() {
@@ -31,6 +32,7 @@ pub view FamilyHistory() {
         <Lead key={journal.road.number} chapter={chapter}/>
       }
     }
+    if journal.notebook.is_complete(journal.road) { <Ending/> }
   </div>
 }
 

@@ -3,6 +3,7 @@ import icons { Icon }
 import ../guessing
 import ../journal
 import ../lens
+import ../notebook/ending
 import ../notebook/notebook
 import ../rules/records
 import ../rules/simulation { Place }
@@ -91,6 +92,7 @@ view Record() {
       <button class="small" on.click={relight_stay(stay)}>
         <Icon name={icons.moon_star}/>"Relight {heyday(stay)}"
       </button>
+      if ending.is_due() { <button class="small primary" on.click={ending.knock()}>"Go and see {journal.road.family.grandchild}"</button> }
     </div>
   }
 }

@@ -6,7 +6,7 @@ import ../journal
 import ../trip
 
 pub view Windshield() {
-  <section class="windshield">
+  <section id="windshield" class="windshield">
     <Lens>
       <Strip
         road={journal.road}

@@ -9,7 +9,7 @@ import ./weathering { Remains, first_clash, fits, fresh_paint }
 pub data Reading { lot: Size, depth: Size, name: Text }
 pub Reading is Json
 
-pub data Notes { readings: List<Reading> = [], is_key_returned: Bool = false }
+pub data Notes { readings: List<Reading> = [], has_knocked: Bool = false }
 pub Notes is Json
 
 pub type Verdict = right | unlisted | wrong_length | clash(at: Size)
@@ -55,6 +55,10 @@ pub fn Notes.has_found(self, road: Highway, chapter: Chapter) -> Bool {
 
 pub fn Notes.found_chapters(self, road: Highway) -> List<Chapter> {
   Chapter.all.filter(chapter => @has_found(road, chapter))
+}
+
+pub fn Notes.is_complete(self, road: Highway) -> Bool {
+  Chapter.all.all(chapter => @has_found(road, chapter))
 }
 
 // A year is recovered once she knows where the family was in it.

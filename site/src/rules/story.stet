@@ -1,5 +1,5 @@
 // The family's history, in the words of her notebook.
-import ./building { Stay }
+import ./building { Stay, Year }
 import ./highway { Highway }
 import ./people { Chapter }
 import ./records { in_title_case }
@@ -53,4 +53,35 @@ table recollection(trade: Trade) -> Str {
   :curios => "Among the geodes, she keeps a rack of postcards of the strip as it was."
   :junk   => "She buys up the old signs as the buildings fall, and won't sell any of them."
   :motel  => "The ice machine never worked."
+}
+
+// The year that the traveler's mother stayed at the motel.
+pub fn year_of_the_key(road: Highway) -> Year { stay_in(road, :motel).first + 5 }
+
+// What she's told at the last door, a paragraph at a time.
+pub fn epilogue(road: Highway) -> List<Text> {
+  family = road.family
+  year = year_of_the_key(road)
+  (entry, reply) = match road.number % 3 {
+    0 => (
+      "February {year}. Road closed by snow. Young woman alone, and near her time. A girl, at ten past four. No charge.",
+      "So you're the baby. She set a place for you every February.",
+    )
+    1 => (
+      "August {year}. Mother and small girl, one suitcase, no car. If a man asks, we never saw them. Stayed five weeks. No charge.",
+      "She always wondered if you two got clear. I'm glad you did.",
+    )
+    else => (
+      "June {year}. Just married, eleven dollars between them. Danced in the parking lot till the sign went off. No charge.",
+      "Grandpa left the sign on an extra hour for them. He told that story all his life.",
+    )
+  }
+
+  [
+    "{family.grandchild} {family.surname} turns the key over twice, and goes to fetch the register "
+      + "of the {name_in(road, :motel)}. My mother's name is there, against room {family.room}, "
+      + "with a note in {family.wife}'s pencil.",
+    "“{entry} Told her to keep the key, in case she ever needs the room.”",
+    "{family.grandchild} won't take it back. “{reply}” Then she puts the coffee on.",
+  ]
 }

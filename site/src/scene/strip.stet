@@ -63,7 +63,8 @@ view Lot(road: Highway, notes: Notes, lot: Size, studied: Place?, past: Int?) {
 
   if past is some(year) and not building.is_standing(year) { return }
 
-  is_boarded = if past is some(year) { building.layer_in(year) is none } else { true }
+  is_lived_in = lot == road.place_of(:homecoming).lot
+  is_boarded = if past is some(year) { building.layer_in(year) is none } else { not is_lived_in }
 
   <g
     class="lot"

@@ -1,0 +1,67 @@
+// The end of the trail, once she has found all six places.
+import widgets/dialog { Dialog }
+import ../journal
+import ../lens
+import ../night
+import ../rules/story
+import ../trip
+import ./key { MotelKey }
+
+var is_at_the_door = false
+
+pub fn is_due() -> Bool {
+  journal.notebook.is_complete(journal.road) and not journal.notebook.has_knocked
+}
+
+pub fn knock() {
+  night.end()
+  lens.pull_back()
+  trip.drive_to(journal.road.place_of(:homecoming).lot)
+  journal.note_the_visit()
+  @is_at_the_door = true
+}
+
+fn see_that_night() {
+  @is_at_the_door = false
+  trip.drive_to(journal.road.place_of(:motel).lot)
+  night.relight(story.year_of_the_key(journal.road))
+  Window.scroll_into_view("windshield")
+}
+
+// The notebook's last entry.
+pub view Ending() {
+  <div class="ending">
+    if journal.notebook.has_knocked {
+      <h3>"Room {journal.road.family.room}"</h3>
+      <Epilogue/>
+    } else {
+      <p>
+        "That's all sixty years. The {story.name_in(journal.road, :homecoming)} is the one place "
+        "on this road that isn't boarded up, and I think someone's home."
+      </p>
+      <button class="primary" on.click={knock()}>"Knock on the door"</button>
+    }
+  </div>
+}
+
+pub view LastDoor() {
+  // Another tab may have moved her to a highway whose ending she hasn't earned.
+  if not @is_at_the_door or not journal.notebook.has_knocked { return }
+
+  <Dialog class="light last-door" aria-label="The last door" on.close={@is_at_the_door = false}>
+    <div class="visit">
+      <MotelKey road={journal.road}/>
+      <Epilogue/>
+      <footer>
+        <button on.click={@is_at_the_door = false}>"Close"</button>
+        <button class="primary" on.click={see_that_night()}>
+          "Relight {story.year_of_the_key(journal.road)}"
+        </button>
+      </footer>
+    </div>
+  </Dialog>
+}
+
+view Epilogue() {
+  for i, paragraph in story.epilogue(journal.road) key i { <p class="told">{paragraph}</p> }
+}

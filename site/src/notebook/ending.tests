@@ -1,0 +1,35 @@
+import test_tabs { css, wait }
+import ../helpers { read_sign, set_out }
+
+test "following the leads tells the whole story, and ends at the last door" with test_tabs {
+  set_time_limit(120s)
+  tab = set_out()
+  read_sign(tab, 3, "Oldest coat", "mirage lodge")
+  read_sign(tab, 9, "2 down", "rainbow pies")
+  expect tab.is_visible("Pearl first had a bakery in a building that was put up as a curio shop.")
+  read_sign(tab, 6, "2 down", "rainbow pies")
+  read_sign(tab, 7, "Oldest coat", "star market")
+  read_sign(tab, 10, "Top coat", "royal tires")
+  expect not tab.is_visible("Knock on the door") and not tab.is_visible("Go and see Carla")
+  read_sign(tab, 2, "Top coat", "skyview rocks")
+
+  expect tab.texts(css(".dateline")) == [
+    "1930–1936 · STAR MARKET · mile 7",
+    "1937–1945 · RAINBOW PIES · mile 6",
+    "1946–1951 · RAINBOW PIES · mile 9",
+    "1952–1968 · MIRAGE LODGE · mile 3",
+    "1969–1979 · ROYAL TIRES · mile 10",
+    "1980–1989 · SKYVIEW ROCKS · mile 2",
+  ]
+  expect tab.count(css(".lead")) == 0 and tab.is_visible("Go and see Carla")
+
+  tab.click("Knock on the door")
+  expect tab.has_text(css("dialog"), "against room 5, with a note in Pearl's pencil.")
+  tab.click("Relight 1957")
+  wait(2s)
+  expect tab.is_visible("Mile 3: Mirage Lodge, kept by Anton and Pearl Haddad")
+  expect tab.count(css(".band .recovered")) == 60
+
+  tab.reload()
+  expect tab.count(css("dialog")) == 0 and tab.has_text(css(".ending"), "February 1957.")
+}
