@@ -1,4 +1,6 @@
 import ./panels/driving { Driving }
+import icons { Icon }
+import ./detour { Detour }
 import ./lens
 import ./notebook/ending { LastDoor }
 import ./notebook/notebook { Notebook }
@@ -9,6 +11,8 @@ import ./panels/route { Route }
 import ./panels/windshield { Windshield }
 
 view Page() {
+  var is_leaving = false
+
   <main>
     <div class="front-seat dark">
       <Windshield/>
@@ -23,7 +27,12 @@ view Page() {
         }
       </section>
     </div>
-    <Notebook/>
+    <Notebook>
+      <button class="ghost small" on.click={@is_leaving = true}>
+        <Icon name={icons.signpost}/>"Another highway"
+      </button>
+    </Notebook>
+    if @is_leaving { <Detour on.close={@is_leaving = false}/> }
     <LastDoor/>
   </main>
 }

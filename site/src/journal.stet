@@ -25,3 +25,5 @@ pub fn note_the_visit() {
   number = copy @route
   @glovebox.change(it => it.notebooks.get_or_insert(number, Notes {}).has_knocked = true)
 }
+
+pub fn take_route(number: RouteNumber) { @glovebox.change(it => it.route = number) }

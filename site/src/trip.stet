@@ -29,6 +29,13 @@ pub fn drive_to(lot: Int) {
   if prefers_stillness() { @car = Motion { position: lot_x(lot) } }
 }
 
+pub fn start_over() {
+  @stop = 0
+  @car = Motion {}
+  @is_heading_west = false
+  @coats_peeled = 0
+}
+
 pub fn peel_to(depth: Int) {
   if 0 <= depth < @building.layers.size { @coats_peeled = @building.layers.size - 1 - depth }
 }

@@ -5,3 +5,4 @@
 
 .notebook :global([role="tablist"]) { padding: 0.4rem 1.4rem 0; border-color: #d6c7a6 }
 .leaf { margin: 0; padding: 1rem 1.4rem 1.5rem; overflow-y: auto }
+footer { display: flex; justify-content: space-between; padding: 0.4rem 0.9rem; border-top: 1px solid #d6c7a6 }

@@ -20,7 +20,8 @@ pub action turn_to(chapter: Chapter) {
   Window.scroll_into_view("chapter-{chapter.name}")
 }
 
-pub view Notebook() {
+// Its children go along the bottom edge.
+pub view Notebook(children: view()) {
   <aside class="notebook light" aria-label="Notebook">
     <tabs.Tabs
       id="notebook"
@@ -38,5 +39,6 @@ pub view Notebook() {
         :roofs => <RoofGuide/>
       }
     </tabs.Panel>
+    <footer>children()</footer>
   </aside>
 }
