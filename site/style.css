@@ -16,5 +16,5 @@ main { display: grid; grid-template: minmax(0, 1fr) / minmax(0, 1fr) 24rem; heig
   min-width: 0; min-height: 0; background: #251e1e; color: #f4ead8;
 }
 
-.dashboard { padding: 0.8rem 1.25rem }
+.dashboard { padding: 0.8rem 1.25rem; outline: none }
 .dashboard h2 { font-size: 1.5rem }

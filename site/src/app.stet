@@ -1,6 +1,7 @@
 import ./panels/driving { Driving }
 import icons { Icon }
 import ./detour { Detour }
+import ./keys
 import ./lens
 import ./notebook/ending { LastDoor }
 import ./notebook/notebook { Notebook }
@@ -13,11 +14,11 @@ import ./panels/windshield { Windshield }
 view Page() {
   var is_leaving = false
 
-  <main>
+  <main on.keydown={keys.press(event)}>
     <div class="front-seat dark">
       <Windshield/>
       <Route/>
-      <section class="dashboard" aria-label="Dashboard">
+      <section class="dashboard" aria-label="Dashboard" tabindex="-1">
         if night.year is some(year) {
           <Relighting year={year}/>
         } else if lens.is_reading {
@@ -31,7 +32,11 @@ view Page() {
       <button class="ghost small" on.click={@is_leaving = true}>
         <Icon name={icons.signpost}/>"Another highway"
       </button>
+      <button class="ghost small wide-only" on.click={keys.show_help()}>
+        <Icon name={icons.keyboard}/>"Keys"
+      </button>
     </Notebook>
+    <keys.Help/>
     if @is_leaving { <Detour on.close={@is_leaving = false}/> }
     <LastDoor/>
   </main>

@@ -1,5 +1,6 @@
 // Her notebook, which lies open on the passenger seat.
 import widgets/tabs
+import ../keys
 import ../rules/people { Chapter }
 import ./history { FamilyHistory }
 import ./references { Directory, RoofGuide }
@@ -22,7 +23,7 @@ pub action turn_to(chapter: Chapter) {
 
 // Its children go along the bottom edge.
 pub view Notebook(children: view()) {
-  <aside class="notebook light" aria-label="Notebook">
+  <aside class="notebook light" aria-label="Notebook" on.keydown={keys.keep_arrows(event)}>
     <tabs.Tabs
       id="notebook"
       aria-label="Notebook"

@@ -3,9 +3,8 @@ import icons { Icon }
 import ../lens
 import ../journal
 import ../night
-import ../rules/story
 import ../trip
-import ./relighting { YearBand, relight_stay }
+import ./relighting { YearBand, relight_strip }
 
 pub view Driving() {
   <div class="driving">
@@ -34,7 +33,6 @@ pub view Driving() {
 
 view Progress() {
   places = journal.road.places()
-  latest_find = journal.notebook.found_chapters(journal.road).last()
 
   <div class="progress">
     <p>
@@ -45,8 +43,8 @@ view Progress() {
       <span><strong>"{night.recovered.size}"</strong>" of 60 years recovered"</span>
     </p>
     <YearBand/>
-    if latest_find is some(chapter) {
-      <button on.click={relight_stay(story.stay_in(journal.road, chapter))}>
+    if not night.recovered.is_empty() {
+      <button on.click={relight_strip()}>
         <Icon name={icons.moon_star}/>"Relight the strip"
       </button>
     } else {

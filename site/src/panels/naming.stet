@@ -14,6 +14,7 @@ pub view Naming() {
 
   <form on.submit={guessing.offer(@typed)}>
     <Combobox
+      id="name-on-sign"
       aria-label="Name on the sign"
       placeholder="What did it say?"
       autocomplete="off"

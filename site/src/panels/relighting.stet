@@ -1,6 +1,7 @@
 // The dashboard at night, when the strip is lit as it was in one year.
 import icons { Icon }
 import ../journal
+import ../keys
 import ../lens
 import ../night
 import ../rules/building { Stay, Year, first_year, last_year }
@@ -15,6 +16,15 @@ pub fn heyday(stay: Stay) -> Year { (stay.first + stay.last) / 2 }
 pub fn relight_stay(stay: Stay) {
   lens.pull_back()
   night.relight(heyday(stay))
+}
+
+// Lights the heyday of the family's place that she's at, or else of the latest that she has found.
+pub fn relight_strip() {
+  found = journal.notebook.found_chapters(journal.road)
+  here = found.first_where(chapter => journal.road.place_of(chapter).lot == trip.stop)
+  chapter = (here else found.last()) else return
+  trip.drive_to(journal.road.place_of(chapter).lot)
+  relight_stay(story.stay_in(journal.road, chapter))
 }
 
 pub view Relighting(year: Year) {
@@ -45,6 +55,7 @@ pub view Relighting(year: Year) {
           min={first_year}
           max={last_year}
           value={year}
+          on.keydown={keys.keep_arrows(event)}
           on.input={night.relight(value)}
         />
         <YearBand/>

@@ -1,4 +1,5 @@
 // The picture, in a frame that can be swiped and zoomed.
+import ../keys
 import ../lens { Lens }
 import ../night
 import ../scene/strip { Strip }
@@ -6,7 +7,7 @@ import ../journal
 import ../trip
 
 pub view Windshield() {
-  <section id="windshield" class="windshield">
+  <section id="windshield" class="windshield" on.keydown={keys.keep_arrows(event)}>
     <Lens>
       <Strip
         road={journal.road}
