@@ -9,12 +9,19 @@
   background: #251e1e;
 }
 
-main { display: grid; grid-template: minmax(0, 1fr) / minmax(0, 1fr) 24rem; height: 100dvh; min-height: 36rem }
+main { display: grid; grid-template: minmax(0, 1fr) / minmax(0, 1fr) clamp(21rem, 28vw, 28rem); height: 100dvh; min-height: 36rem }
 
 .front-seat {
-  display: grid; grid-template: minmax(0, 1fr) auto 11.5rem / minmax(0, 1fr);
+  display: grid; grid-template: minmax(0, 1fr) auto minmax(11.5rem, auto) / minmax(0, 1fr);
   min-width: 0; min-height: 0; background: #251e1e; color: #f4ead8;
 }
 
 .dashboard { padding: 0.8rem 1.25rem; outline: none }
 .dashboard h2 { font-size: 1.5rem }
+
+/* In a narrow window, the notebook goes under the dashboard and the whole page scrolls. */
+@media (width < 60rem) {
+  main { display: block; height: auto }
+  .front-seat { grid-template-rows: clamp(13rem, 44svh, 78vw) auto minmax(11.5rem, auto) }
+  .dashboard { padding-inline: 0.9rem }
+}

@@ -1,5 +1,5 @@
-import ./panels/driving { Driving }
 import icons { Icon }
+import ./panels/driving { Driving }
 import ./detour { Detour }
 import ./keys
 import ./lens
@@ -18,7 +18,7 @@ view Page() {
     <div class="front-seat dark">
       <Windshield/>
       <Route/>
-      <section class="dashboard" aria-label="Dashboard" tabindex="-1">
+      <section id="dashboard" class="dashboard" aria-label="Dashboard" tabindex="-1">
         if night.year is some(year) {
           <Relighting year={year}/>
         } else if lens.is_reading {

@@ -1,4 +1,5 @@
 import test_tabs { css, open_tab, wait }
+import ./helpers { read_sign, rubbing, set_out, stop_at }
 import ./rules/highway { Highway }
 
 test "the strip has ten buildings, each under its own roof" with test_tabs {
@@ -44,4 +45,30 @@ test "she can turn round in the middle of a drive" with test_tabs {
   wait(5s)
   expect tab.attribute(css(".roadside"), "transform") == "translate(-730 0)"
   expect tab.attribute(css(".car"), "transform") == "translate(0 574) scale(-1 1)"
+}
+
+test "every part of the trip fits a phone" with test_tabs {
+  set_time_limit(60s)
+  tab = set_out()
+  tab.resize(360, 740)
+  expect not tab.overflows_horizontally(css("html"))
+  stop_at(tab, 1)
+  tab.click("Oldest coat")
+  tab.click("Directory")
+  tab.click("HALF MOON ANTIQUES")
+  expect rubbing(tab) == "HALF MOON ANTIQUES" and not tab.overflows_horizontally(css("html"))
+
+  sign = tab.bounding_box(css(".studied .ground"))
+  expect sign.x >= 0.0 and sign.x + sign.width <= 360.0 and sign.width > 300.0
+
+  read_sign(tab, 3, "Oldest coat", "mirage lodge")
+  tab.click("Relight 1960")
+  expect not tab.overflows_horizontally(css("html"))
+}
+
+test "nothing that she presses makes the page fail" with test_tabs {
+  set_time_limit(120s)
+  tab = set_out()
+  read_sign(tab, 3, "Oldest coat", "mirage lodge")
+  tab.run_random_steps(60)
 }

@@ -24,7 +24,7 @@ pub view Directory() {
         <h3><Icon name={emblem(trade)}/>{trade.heading}</h3>
         for business in journal.road.directory key business.name {
           if business.trade != trade { continue }
-          <button class="plain" disabled={not @can_try} on.click={guessing.offer(business.name)}>
+          <button class="plain" disabled={not @can_try} on.click={try_name(business.name)}>
             {business.name}
             if @seen.has(business) { <Icon name={icons.check}/> }
           </button>
@@ -32,6 +32,12 @@ pub view Directory() {
       </section>
     }
   </div>
+}
+
+// On a phone the verdict appears above the notebook, so she's taken up to see it.
+fn try_name(name: Str) {
+  guessing.offer(name)
+  Window.scroll_into_view("dashboard")
 }
 
 pub view RoofGuide() {

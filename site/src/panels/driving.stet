@@ -3,6 +3,7 @@ import icons { Icon }
 import ../lens
 import ../journal
 import ../night
+import ../rules/story
 import ../trip
 import ./relighting { YearBand, relight_strip }
 
@@ -48,7 +49,10 @@ view Progress() {
         <Icon name={icons.moon_star}/>"Relight the strip"
       </button>
     } else {
-      <small>"Find one of the family's signs, and you can relight the strip in its years."</small>
+      <small>
+        "Your key is from the {story.name_in(journal.road, :motel)}. Find its sign, and you can "
+        "relight the strip in its years."
+      </small>
     }
   </div>
 }

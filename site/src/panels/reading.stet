@@ -89,10 +89,15 @@ view Record() {
     <div class="row">
       <span class="find"><Icon name={icons.key_round}/>"One of theirs!"</span>
       <button class="small" on.click={notebook.turn_to(chapter)}>"Read their story"</button>
-      <button class="small" on.click={relight_stay(stay)}>
-        <Icon name={icons.moon_star}/>"Relight {heyday(stay)}"
-      </button>
-      if ending.is_due() { <button class="small primary" on.click={ending.knock()}>"Go and see {journal.road.family.grandchild}"</button> }
+      if ending.is_due() {
+        <button class="small primary" on.click={ending.knock()}>
+          "Go and see {journal.road.family.grandchild}"
+        </button>
+      } else {
+        <button class="small" on.click={relight_stay(stay)}>
+          <Icon name={icons.moon_star}/>"Relight {heyday(stay)}"
+        </button>
+      }
     </div>
   }
 }

@@ -9,7 +9,7 @@ header { display: grid; grid-template-columns: auto minmax(0, 1fr) auto; align-i
 
 p { margin: 0; color: #bfb09c; font-size: 0.85rem }
 header > p { padding-top: 1.2rem; font-size: 0.95rem }
-.caption { display: grid; justify-items: start; gap: 0.1rem }
+.caption { display: grid; align-content: start; justify-items: start; gap: 0.1rem }
 .here { color: #f4ead8; font: 1.1rem/1.35 var(--font-heading) }
 .caption button { color: #7fd6c8; font-size: 0.85rem; text-align: left }
 
@@ -21,3 +21,12 @@ header > p { padding-top: 1.2rem; font-size: 0.95rem }
 .band .recovered { background: var(--amber) }
 .band .now { background: #fff }
 .band span { position: absolute; top: 0.8rem; left: 0; color: #bfb09c; font: 0.68rem/1.3 var(--font-sans) }
+
+@media (width < 40rem) {
+  header { grid-template-columns: 1fr auto }
+  header > button { grid-area: 1 / 2 }
+  .caption, header > p { grid-column: 1 / -1; min-height: 5.6rem; padding-top: 0 }
+  .relighting h2 { font-size: 2.4rem }
+  .dial { grid-template-columns: 5.5rem minmax(0, 1fr); gap: 0.75rem }
+  .band { gap: 0 }
+}

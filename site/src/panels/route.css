@@ -14,9 +14,18 @@ button[aria-current="location"] { border-color: var(--amber); background: #fffff
 svg { width: 100%; height: 2.3rem }
 span { display: flex; align-items: center; gap: 0.15rem }
 
+b { font-weight: inherit }
 i { width: 5px; height: 5px; border-radius: 50%; background: #ffffff33 }
 i:first-of-type { margin-left: 0.15rem }
 i.read { background: var(--amber) }
 
 .dark-lot { opacity: 0.3 }
 .lit { stroke-width: 90; stroke-linecap: round }
+
+@media (width < 40rem) {
+  .route { padding-inline: 0 }
+  svg { height: 1.7rem }
+  span { flex-wrap: wrap; justify-content: center; gap: 2px }
+  b { width: 100%; text-align: center }
+  i, i:first-of-type { width: 4px; height: 4px; margin: 0 }
+}

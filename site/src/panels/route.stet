@@ -27,7 +27,7 @@ pub view Route() {
           }
         </svg>
         <span>
-          "{lot + 1}"
+          <b>"{lot + 1}"</b>
           for depth in 0..building.layers.size {
             <i class.read={journal.has_read(Place { lot, depth })}></i>
           }

@@ -40,7 +40,7 @@ pub view Distance(camera: F64, has_interstate: Bool) {
   <g class="clouds" transform="translate({-camera * 0.03} 0)">
     for i in -4..5 {
       <path
-        transform="translate({i * 430 + 60} {70 + (i * 67).floor_mod(150)})"
+        transform="translate({i * 430 + 60} {125 + (i * 67).floor_mod(120)})"
         d="M0 0H170M40 -13H120M90 13H230"
       />
     }

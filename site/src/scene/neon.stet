@@ -33,7 +33,11 @@ pub view Lights(built_as: Trade, trade: Trade, letters: List<u8?>, lot: Int, dep
     <g color={tube_color(lot, depth + 3)}>
       <Tube><path d="{roofs.outline(built_as)}M-224 -97H224"/></Tube>
       if built_as == :bakery {
-        <g class="sails"><Tube><path d="M0 -100H24V-24H0M0 -100V100H-24V24H0M100 0V24H24V0M100 0H-100V-24H-24V0"/></Tube></g>
+        <g class="sails">
+          <Tube>
+            <path d="M0 -100H24V-24H0M0 -100V100H-24V24H0M100 0V24H24V0M100 0H-100V-24H-24V0"/>
+          </Tube>
+        </g>
       }
       <path class="bulbs" d={pylon_frame(lot)}/>
     </g>
