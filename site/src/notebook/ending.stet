@@ -36,7 +36,7 @@ pub view Ending() {
       <Epilogue/>
     } else {
       <p>
-        "That's all sixty years. The {story.name_in(journal.road, :homecoming)} is the one place "
+        "That's all sixty years. {story.name_in(journal.road, :homecoming)} is the one place "
         "on this road that isn't boarded up, and I think someone's home."
       </p>
       <button class="primary" on.click={knock()}>"Knock on the door"</button>

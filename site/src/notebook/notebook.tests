@@ -18,7 +18,7 @@ test "the key is the first lead, and the motel leads both back and forward" {
   expect tab.texts(css(".lead p")) == [
     "A menu shows that after the war, Pearl had a bakery 6 miles east of the Mirage Lodge.",
     "A clipping says that Maxine Haddad opened a garage, and painted its name straight over that "
-      + "of the Red Mesa Gifts.",
+      + "of Red Mesa Gifts.",
   ]
   expect tab.count(css(".nudge")) == 0
 }
@@ -48,7 +48,7 @@ test "the directory opens at the sign's trade, and its names can be tried only a
   tab.click("MIRAGE LODGE")
   tab.click("Read their story")
   wait(1s)
-  expect tab.is_visible("Twelve doors, twelve keys")
+  expect tab.is_visible("No vacancy")
 }
 
 test "the guide says what each roof was built for" {

@@ -30,7 +30,7 @@ pub fn describe(road: Highway, notes: Notes, chapter: Chapter) -> Text {
     :motel => "Find the {name_in(road, :motel)}. Motels were built under a row of gables, and its "
       + "name will be in the oldest coat of paint."
     :aftermath => "A clipping says that {family.daughter} {family.surname} opened {trade}, and "
-      + "painted its name straight over that of the {name_beneath(road, place)}."
+      + "painted its name straight over that of {name_beneath(road, place)}."
     :homecoming => "A Christmas card mentions {family.grandchild}, who has {trade} in a building "
       + "that was put up as {built_as}."
   }

@@ -7,7 +7,7 @@ pub table Chapter | title: Str {
   arrival         | "As far as the truck would go"
   kitchen         | "Her name on the license"
   expansion       | "A bigger room"
-  motel           | "Twelve doors, twelve keys"
+  motel           | "No vacancy"
   aftermath       | "After the interstate"
   homecoming      | "The last light on the road"
 }

@@ -20,19 +20,19 @@ pub fn tell(road: Highway, chapter: Chapter) -> Text {
   name = name_in(road, chapter)
   opening = match chapter {
     :arrival => "{founder} and {wife} {family.surname} left {family.hometown} for California, and "
-      + "broke an axle here. They sold the truck for lumber and built the {name}."
+      + "broke an axle here. They sold the truck for lumber and built {name}."
     :kitchen => "{wife} had been feeding stranded families at the back door for years. In "
-      + "{stay.first} she took out a license, and called it the {name}."
+      + "{stay.first} she took out a license, and called it {name}."
     :expansion => "With the war over, the line ran out the door. They carried the ovens down the "
       + "road on a hay wagon, and painted the same name larger."
     :motel => "{founder} and {wife} {family.surname} put all that they had into the {name}, and "
       + "it was full every night. Then the interstate opened, in {road.bypass_year}. They kept "
       + "the sign lit through {stay.last}, for nobody."
     :aftermath => "Their daughter {daughter} wouldn't leave. The tourists were gone, but the "
-      + "ranchers weren't, so she opened the {name}. {founder} died in {stay.first + 4}, with a "
+      + "ranchers weren't, so she opened {name}. {founder} died in {stay.first + 4}, with a "
       + "motel key in his pocket."
     :homecoming => "{daughter}'s girl {family.grandchild} came home from college to nurse {wife}, "
-      + "and stayed on afterward to open the {name}."
+      + "and stayed on afterward to open {name}."
   }
 
   if chapter is :motel | :expansion {
@@ -65,11 +65,11 @@ pub fn epilogue(road: Highway) -> List<Text> {
   (entry, reply) = match road.number % 3 {
     0 => (
       "February {year}. Road closed by snow. Young woman alone, and near her time. A girl, at ten past four. No charge.",
-      "So you're the baby. She set a place for you every February.",
+      "So you're the baby. Grandma set a place for you every February.",
     )
     1 => (
       "August {year}. Mother and small girl, one suitcase, no car. If a man asks, we never saw them. Stayed five weeks. No charge.",
-      "She always wondered if you two got clear. I'm glad you did.",
+      "Grandma always wondered if you two got clear. I'm glad you did.",
     )
     else => (
       "June {year}. Just married, eleven dollars between them. Danced in the parking lot till the sign went off. No charge.",
