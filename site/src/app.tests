@@ -1,4 +1,4 @@
-import test_tabs { css, open_tab, wait }
+import test_tabs { css, open_blank_tab, open_tab, wait }
 import ./helpers { read_sign, rubbing, set_out, stop_at }
 import ./rules/highway { Highway }
 
@@ -71,4 +71,16 @@ test "nothing that she presses makes the page fail" with test_tabs {
   tab = set_out()
   read_sign(tab, 3, "Oldest coat", "mirage lodge")
   tab.run_random_steps(60)
+}
+
+test "a swipe drives to the next stop, and at once for someone who wants no motion" with test_tabs {
+  tab = open_blank_tab()
+  tab.add_touch_screen()
+  tab.set_reduced_motion(true)
+  tab.visit("/")
+  tab.finger_down(css(".windshield"), 500, 200)
+  for x in [400.0, 250.0, 100.0] { tab.finger_move(css(".windshield"), x, 200) }
+
+  tab.finger_up()
+  expect tab.attribute(css(".roadside"), "transform") == "translate(-730 0)"
 }

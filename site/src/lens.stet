@@ -10,14 +10,18 @@ const closest = 6.0
 const glide_ms = 450.0
 
 var zoom = Zoom()
-pub live is_reading = @zoom.scale > 1.02 and not night.is_on
+var aim = Zoom()
+
+// During a glide this goes by where it will end, so the dashboard answers a press at once.
+live scale = if glide.running { @aim.scale } else { @zoom.scale }
+pub live is_reading = @scale > 1.02 and not night.is_on
 
 pub fn zoom_to_sign() {
   // The picture always shows its full height, so the frame's shape says how much width shows.
   frame = page.rect(".windshield") else return
   visible_width = layout.height * frame.width / max(frame.height, 1.0)
-  scale = (visible_width / (layout.sign_width + 56.0)).clamp(1.1, 3.6)
-  glide(Zoom(scale: scale, y: (layout.building_line - layout.sign_middle) / layout.height))
+  filling = (visible_width / (layout.sign_width + 56.0)).clamp(1.1, 3.6)
+  glide(Zoom(scale: filling, y: (layout.building_line - layout.sign_middle) / layout.height))
 }
 
 pub fn pull_back() { glide(Zoom()) }
@@ -25,6 +29,7 @@ pub fn pull_back() { glide(Zoom()) }
 action glide(to: Zoom) {
   restart if running
 
+  @aim = to
   from = copy @zoom
   start = await Window.next_frame()
   var progress = if trip.prefers_stillness() { 1.0 } else { 0.0 }

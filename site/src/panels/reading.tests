@@ -34,3 +34,14 @@ test "the picture's own zoom button stops her too" {
   wait(2s)
   expect rubbing(tab) == "SAG_ MA_KE_"
 }
+
+test "a zoom that's called off halfway leaves her in the car" {
+  tab = set_out()
+  tab.set_frame_rate(10)
+  tab.click("Stop and look")
+  wait(300ms)
+  tab.click("Mile 2")
+  expect tab.is_visible("Stop and look")
+  wait(1s)
+  expect tab.is_visible("Stop and look") and tab.is_disabled("Zoom out")
+}
