@@ -84,3 +84,9 @@ test "a swipe drives to the next stop, and at once for someone who wants no moti
   tab.finger_up()
   expect tab.attribute(css(".roadside"), "transform") == "translate(-730 0)"
 }
+
+test "every building is boarded up, except where the family still lives" with test_tabs {
+  tab = open_tab("/")
+  lots = List.filled_by(10, lot => lot)
+  expect lots.filter(lot => tab.count(css("[data-lot='{lot}'] .boards")) == 0) == [1]
+}

@@ -40,6 +40,8 @@ test "the directory opens at the sign's trade, and its names can be tried only a
   expect tab.count(css(".directory button")) == 90 and tab.is_disabled("VEGA CURIOS")
   stop_at(tab, 3)
   expect tab.texts(css(".directory h3"))[0] == "Curio shops"
+  expect tab.attribute(css(".studied .emblem path:first-child"), "d")
+    == tab.attribute(css(".current h3 path:first-child"), "d")
   tab.click("VEGA CURIOS")
   expect verdict(tab).starts_with("Wanda Fong") and tab.is_disabled("VEGA CURIOS")
   expect tab.texts(css(".directory button:has(svg)")) == ["VEGA CURIOS"]

@@ -89,3 +89,18 @@ test "playing runs through the recovered years, and leaving stops it" {
   wait(3s)
   expect tab.is_visible("Stop and look") and lit_lots(tab).is_empty()
 }
+
+test "a lit sign has its own trade's emblem, and the traffic thins after the bypass" {
+  tab = relight_motel()
+  expect tab.count(css(".passing")) == 9
+
+  // The dance hall at mile 9 was a grocery by then.
+  tab.click("Directory")
+  grocers = tab.attribute(css(".directory section:nth-of-type(7) h3 path:first-child"), "d")
+  expect tab.texts(css(".directory h3"))[6] == "Grocers"
+  expect tab.attribute(css("[data-lit='8'] .emblem path:first-child"), "d") == grocers
+  expect tab.attribute(css("[data-lit='2'] .emblem path:first-child"), "d") != grocers
+
+  tab.type("Year", "1966")
+  expect tab.count(css(".passing")) == 1
+}

@@ -57,6 +57,7 @@ pub view Shell(trade: Trade, children: view(), is_boarded: Bool = false) {
     <path d={opening.frame()} fill="#39434a" stroke={look.trim} stroke-width="4"/>
     if is_boarded and i % 3 != 1 {
       <path
+        class="boards"
         d="M{opening.x - 5} -72l{opening.width + 10} 9m0 14l{-opening.width - 10} 7"
         stroke="#ab8a62"
         stroke-width="11"
