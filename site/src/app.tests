@@ -1,6 +1,7 @@
 import test_tabs { css, open_blank_tab, open_tab, wait }
 import ./helpers { read_sign, rubbing, set_out, stop_at }
 import ./rules/highway { Highway }
+import ./scene/lettering
 
 test "the strip has ten buildings, each under its own roof" with test_tabs {
   tab = open_tab("/")
@@ -19,6 +20,7 @@ test "each wall is drawn with its coats in order, and each letter in its own pla
       if mark == ' ' { continue }
       drawn = css("{coat} [data-at='{at}']")
       expect tab.attribute(drawn, "data-letter") == mark.map(letter => "{Char(letter)}")
+      if mark is some(letter) { expect tab.attribute(drawn, "d") == lettering.stroke(letter) }
       expect tab.attribute(drawn, "transform")
         == "translate({at * 16 + if mark is none { 5 } else { 0 }} 0)"
     }

@@ -49,6 +49,7 @@ test "a relit year has that year's businesses, and only the letters that she kno
   expect lit_lots(tab) == [1, 2, 4, 5, 6, 7, 8, 9] and tab.count(css(".route .lit")) == 8
   expect neon(tab, 2, 12) == "MIRAGE LODGE" and neon(tab, 1, 14) == "_E_ H___ _A_TS"
   expect tab.count(css(".lot")) == 9 and tab.count(css(".interstate")) == 0
+  expect tab.attribute(css(".lot:has(.boards)"), "data-lot") == "3"
   expect tab.is_visible("The boom years · 4,200 cars a day · 8 open")
 
   tab.type("Year", "1967")
@@ -101,6 +102,8 @@ test "a lit sign has its own trade's emblem, and the traffic thins after the byp
   expect tab.attribute(css("[data-lit='8'] .emblem path:first-child"), "d") == grocers
   expect tab.attribute(css("[data-lit='2'] .emblem path:first-child"), "d") != grocers
 
+  tab.type("Year", "1965")
+  expect tab.count(css(".passing")) == 9 and tab.count(css(".interstate")) == 0
   tab.type("Year", "1966")
-  expect tab.count(css(".passing")) == 1
+  expect tab.count(css(".passing")) == 1 and tab.count(css(".interstate")) == 1
 }
