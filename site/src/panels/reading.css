@@ -3,8 +3,8 @@
 .coats { display: flex; flex-direction: column; gap: 0.25rem }
 
 .coats button {
-  display: flex; flex: 0 1 2.6rem; align-items: center; justify-content: space-between; gap: 0.4rem;
-  min-height: 0; padding: 0 0.65rem; border-left: 3px solid #ffffff26; border-radius: 0.25rem;
+  display: flex; flex: 1 1 0; align-items: center; justify-content: space-between; gap: 0.4rem;
+  min-height: 1.7rem; max-height: 2.6rem; padding: 0 0.65rem; border-left: 3px solid #ffffff26; border-radius: 0.25rem;
   background: #ffffff0d; color: #d9ccb8; font-size: 0.85rem; line-height: 1.1; text-align: left;
 }
 

@@ -45,3 +45,13 @@ test "a zoom that's called off halfway leaves her in the car" {
   wait(1s)
   expect tab.is_visible("Stop and look") and tab.is_disabled("Zoom out")
 }
+
+test "a wall of five coats doesn't push the picture up" {
+  tab = set_out()
+  tab.store(:local, "glovebox", `{"route": 3}`)
+  tab.resize(1280, 800)
+  wait(1s)
+  before = tab.bounding_box(css(".windshield"))
+  stop_at(tab, 1)
+  expect tab.count(css(".coats button")) == 5 and tab.bounding_box(css(".windshield")) == before
+}
