@@ -1,14 +1,7 @@
-import test_tabs { BrowserTab, css, wait }
-import ./helpers { read_sign, set_out }
+import test_tabs { BrowserTab, css }
+import ./helpers { read_sign, set_out, take_highway }
 
 with test_tabs
-
-fn take_highway(tab: BrowserTab, number: Str) {
-  tab.click("Another highway")
-  tab.type("Highway number, from 1 to 999", number)
-  tab.click("Drive there")
-  wait(2s)
-}
 
 fn shield(tab: BrowserTab) -> Text? { tab.attribute(css(".shield"), "aria-label") }
 

@@ -31,3 +31,10 @@ pub fn read_sign(tab: BrowserTab, mile: Int, coat: Str, name: Str) {
   tab.click(coat)
   guess(tab, name)
 }
+
+pub fn take_highway(tab: BrowserTab, number: Str) {
+  tab.click("Another highway")
+  tab.type("Highway number, from 1 to 999", number)
+  tab.click("Drive there")
+  wait(2s)
+}

@@ -1,3 +1,5 @@
+import codec
+import sha256 { Sha256 }
 import ./weathering { spell }
 
 // There are few enough highways to try them all.
@@ -78,4 +80,54 @@ fn check_family(road: Highway) {
 test "a highway's number always gives the same highway" {
   expect Highway(54) == Highway(54)
   expect Highway(54).buildings != Highway(55).buildings
+}
+
+// Each is a fingerprint of 111 highways, as they were first released. People's saved notes are
+// about those highways, so if this fails, mend the code, and leave these as they are.
+const released: List<Text> = [
+  "9de198249f61079c", "9a94e615baa4cb70", "56c68632068e4754",
+  "cb8ca0d334fbaea0", "8d18d71ec6ada263", "b39e85a941de9ef6",
+  "a77cf9d1fd0fee53", "1553d371072f932e", "90d9607be965c66f",
+]
+
+test "every highway is the one that was first released under its number" {
+  set_time_limit(120s)
+  batch = each(0..9)
+  expect fingerprint(batch * 111 + 1, batch * 111 + 111) == released[batch]
+}
+
+fn fingerprint(from: RouteNumber, to: RouteNumber) -> Text {
+  var hash = Sha256()
+  for number in from..=to { hash.add(survey(Highway(number))) }
+
+  codec.hex(hash.digest()[..8])
+}
+
+// All the facts of a highway, in a form that doesn't depend on how they're stored or worded.
+fn survey(road: Highway) -> Text {
+  kin = road.family
+  var facts = "{road.number}|{road.bypass_year}|{kin.surname}|{kin.hometown}|{kin.room}\n"
+  facts += "{kin.founder}|{kin.wife}|{kin.daughter}|{kin.grandchild}\n"
+  for listed in road.directory { facts += "{listed.name}|{listed.trade.name}\n" }
+  for chapter in Chapter.all {
+    facts += "{road.place_of(chapter).lot}|{road.place_of(chapter).depth}\n"
+  }
+
+  for building in road.buildings {
+    facts += "{building.built_as.name}\n"
+    for layer in building.layers {
+      stay = layer.stay
+      ending = match stay.ending {
+        :failed => "failed"
+        :sold => "sold"
+        :moved(lot) => "moved {lot}"
+        :lasted => "lasted"
+      }
+
+      facts += "{stay.business.name}|{stay.business.trade.name}|{spell(layer.remains)}|"
+      facts += "{stay.owner}|{stay.first}|{stay.last}|{ending}\n"
+    }
+  }
+
+  facts
 }
