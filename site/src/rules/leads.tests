@@ -1,3 +1,5 @@
+import ./trades { Trade }
+
 fn notes_on(road: Highway, found: [Chapter]) -> Notes {
   var notes = Notes {}
   for chapter in found {
@@ -52,4 +54,99 @@ test "on every highway, each lead is true of its place" {
     expect describe(road, notes, :expansion).contains(" west of ") == (offset < 0)
     expect road.place_of(:aftermath).depth > 0
   }
+}
+
+// On these the clipping is true of two walls, since the business that it names had moved, and the
+// same trade followed it at both.
+const with_two_walls = [
+  98, 115, 117, 278, 332, 455, 545, 562, 585, 696, 714, 756, 806, 861, 869, 878, 911,
+]
+
+test "on every highway, whoever does as a lead says comes to the family's sign" {
+  set_time_limit(120s)
+  chapter = each(Chapter.all)
+  for number in 1..=999 {
+    road = Highway(number)
+    for clue in Chapter.all.filter(other => (Int(other) - Int(chapter)).abs() == 1) {
+      notes = notes_on(road, [clue])
+      expect has_lead(road, notes, chapter)
+      lead = describe(road, notes, chapter)
+      signs = follow(road, notes, chapter, lead)
+      expect signs.has(road.place_of(chapter))
+      walls = if chapter == :aftermath and with_two_walls.has(number) { 2 } else { 1 }
+      expect Set.of(signs.map(sign => sign.lot)).size == walls
+      if person_in(lead, chapter) is some(person) {
+        expect stay_in(road, chapter).owner == "{person} {road.family.surname}"
+      }
+    }
+  }
+}
+
+// The signs that a lead could be about. This goes by its words, and never asks where the family
+// was.
+fn follow(road: Highway, notes: Notes, chapter: Chapter, lead: Str) -> List<Place> {
+  road.places().filter(sign => {
+    business = road.layer(sign).stay.business
+    built_as = road.buildings[sign.lot].built_as
+    match chapter {
+      :arrival => business.trade == trade_called(between(lead, "It was ", ","))
+        and built_as == business.trade
+        and sign.depth == 0
+      :kitchen => business.trade == trade_called(between(lead, " first had ", " in a building"))
+        and built_as == trade_called(between(lead, " put up as ", "."))
+      :expansion => {
+        [article, noun, miles, _, side, ..] = between(lead, " had ", ".").words().list()
+          else panic("a bearing has more words than this")
+        distance = miles.to_int() else panic("a distance is a number")
+        business.trade == trade_called("{article} {noun}")
+          and side == (if sign.lot < landmark(road, notes, lead) { "west" } else { "east" })
+          and distance == (sign.lot - landmark(road, notes, lead)).abs()
+      }
+      :motel => business.name == between(lead, "Find the ", ".").upper_ascii()
+        and built_as.roof.lower_ascii() == between(lead, " built under a ", ",")
+        and sign.depth == 0
+      :aftermath => business.trade == trade_called(between(lead, " opened ", ","))
+        and sign.depth > 0
+        and road.buildings[sign.lot].layers[sign.depth - 1].stay.business.name
+          == between(lead, " over that of ", ".").upper_ascii()
+      :homecoming => business.trade == trade_called(between(lead, " who has ", " in a building"))
+        and built_as == trade_called(between(lead, " put up as ", "."))
+        and road.layer(sign).stay.last == 1989
+    }
+  })
+}
+
+// The lot that a bearing is taken from, which has to be one whose sign she has read.
+fn landmark(road: Highway, notes: Notes, lead: Str) -> Int {
+  called = between(lead, " of ", ".")
+  name = if called == "her first one" {
+    copy stay_in(road, :kitchen).business.name
+  } else {
+    called.trim_prefix("the ").upper_ascii()
+  }
+
+  reading = notes.readings.first_where(it => it.name == name) else panic("she hasn't read {name}")
+  reading.lot
+}
+
+fn person_in(lead: Str, chapter: Chapter) -> Str? {
+  match chapter {
+    :arrival => between(lead, " shows that ", " ")
+    :kitchen => lead.cut(' ').0
+    :expansion => between(lead, " after the war, ", " ")
+    :motel => none
+    :aftermath => between(lead, " says that ", " ")
+    :homecoming => between(lead, " mentions ", ",")
+  }
+}
+
+fn trade_called(words: Str) -> Trade {
+  Trade.all.first_where(
+    trade => words == "{if "aeiou".has(trade.noun[0]) { "an" } else { "a" }} {trade.noun}"
+  ) else panic("no trade is called {words}")
+}
+
+fn between(text: Str, before: Str, after: Str) -> Str {
+  (_, some(rest)) = text.cut_text(before) else panic("{text} doesn't say {before}")
+  rest.cut_text(after).0
 }
