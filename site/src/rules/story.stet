@@ -3,6 +3,7 @@ import ./building { Stay, Year }
 import ./highway { Highway }
 import ./people { Chapter }
 import ./records { in_title_case }
+import ./times { era_of }
 import ./trades { Trade }
 
 pub fn stay_in(road: Highway, chapter: Chapter) -> read Stay {
@@ -18,13 +19,16 @@ pub fn tell(road: Highway, chapter: Chapter) -> Text {
   (founder, wife, daughter) = (family.founder, family.wife, family.daughter)
   stay = stay_in(road, chapter)
   name = name_in(road, chapter)
+  is_wartime = era_of(stay.first, road.bypass_year) == :rationing
   opening = match chapter {
     :arrival => "{founder} and {wife} {family.surname} left {family.hometown} for California, and "
       + "broke an axle here. They sold the truck for lumber and built {name}."
     :kitchen => "{wife} had been feeding stranded families at the back door for years. In "
       + "{stay.first} she took out a license, and called it {name}."
-    :expansion => "With the war over, the line ran out the door. They carried the ovens down the "
-      + "road on a hay wagon, and painted the same name larger."
+    :expansion =>
+      "With the war {if is_wartime { "all but won" } else { "over" }}, the line ran out "
+        + "the door. They carried the ovens down the road on a hay wagon, and painted the same name "
+        + "larger."
     :motel => "{founder} and {wife} {family.surname} put all that they had into the {name}, and "
       + "it was full every night. Then the interstate opened, in {road.bypass_year}. They kept "
       + "the sign lit through {stay.last}, for nobody."
