@@ -35,6 +35,8 @@ pub fn Building.is_standing(self, year: Int) -> Bool {
 
 // Whether nobody is there in this year, or due later.
 pub fn Building.is_free_from(self, year: Int) -> Bool {
+  claim result == every layer in @layers { layer.stay.last < year }
+
   @layers.is_empty() or @layers[@layers.size - 1].stay.last < year
 }
 
@@ -51,6 +53,11 @@ pub fn Building.layer_in(self, year: Int) -> Size? {
 // Paints a business's name over the others. It stays for good, unless it's closed.
 pub fn Building.open(edit self, business: Business, owner: Str, year: Year) {
   require @is_free_from(year)
+  proved require every layer in @layers { layer.stay.last < year }
+  claim @built_as == old @built_as and @layers.size == old @layers.size + 1
+  claim every depth, layer in old @layers { @layers[depth] == layer }
+  claim @layers[@layers.size - 1].stay
+    == Stay { business, owner, first: year, last: last_year, ending: :lasted }
 
   stay = Stay { business, owner, first: year, last: last_year, ending: :lasted }
   @layers.push(Layer { stay, remains: fresh_paint(business.name) })
@@ -58,6 +65,15 @@ pub fn Building.open(edit self, business: Business, owner: Str, year: Year) {
 
 // Makes this the last year of the newest business, if that's open in it.
 pub fn Building.close(edit self, year: Year, ending: Ending) {
+  claim @built_as == old @built_as and @layers.size == old @layers.size
+  claim every depth, was in old @layers {
+    if depth == @layers.size - 1 and was.stay.first <= year <= was.stay.last {
+      @layers[depth] == Layer { ..was, stay: Stay { ..was.stay, last: year, ending } }
+    } else {
+      @layers[depth] == was
+    }
+  }
+
   if @layers.is_empty() { return }
   top = @layers.size - 1
   if not @layers[top].stay.covers(year) { return }

@@ -32,6 +32,35 @@ data Simulation {
   builders: Map<Size, Plan> = Map(),
 }
 
+// The plans are as they were settled before the first year. No stranger is to build on a lot that
+// the family will build on.
+spec fn Simulation.is_planned(self) -> Bool {
+  @family_plans.size == Chapter.all.size
+    and @family_plans[Int(Chapter.arrival)].year == first_year
+    and @family_plans[Int(Chapter.motel)].business.trade == :motel
+    and every lot, _ in @builders {
+      lot < @history.buildings.size
+        and @history.buildings[lot].built_as != :motel
+        and @history.buildings[lot].built_as != @family_plans[0].business.trade
+    }
+}
+
+// Every sign that's up was painted before this year.
+spec fn Simulation.is_before(self, year: Int) -> Bool {
+  every building in @history.buildings {
+    every layer in building.layers { layer.stay.first < year }
+  }
+}
+
+// A lot stays bare until its builder's turn, and the next turn is this lot's in this year.
+spec fn Simulation.awaits_builders(self, year: Int, next_lot: Int) -> Bool {
+  every lot, plan in @builders {
+    if plan.year > year or (plan.year == year and lot >= next_lot) {
+      lot < @history.buildings.size and @history.buildings[lot].layers.is_empty()
+    }
+  }
+}
+
 pub fn run(take rng: Rng, listed: [Business], family: Family) -> History {
   var roofs: List<Trade> = Trade.all
   rng.shuffle(edit roofs)
@@ -44,12 +73,21 @@ pub fn run(take rng: Rng, listed: [Business], family: Family) -> History {
   var simulation = Simulation { rng, family, unused: listed, history }
   simulation.plan_family()
   simulation.plan_builders()
-  for year in first_year..=last_year { simulation.live_through(year) }
+  for year in first_year..=last_year {
+    invariant simulation.is_planned() and simulation.is_before(year)
+    invariant simulation.awaits_builders(year, 0)
+    invariant year == first_year or not simulation.history.family_places.is_empty()
+
+    simulation.live_through(year)
+  }
 
   simulation.history
 }
 
 fn Simulation.plan_family(edit self) {
+  proved require @family_plans.is_empty() and @builders.is_empty()
+  claim @is_planned() and @history == old @history and @builders.is_empty()
+
   var earlier_trades = List<Trade>()
   for chapter in Chapter.all {
     trades = people.trades_for(chapter).filter(trade => not earlier_trades.has(trade))
@@ -78,6 +116,9 @@ fn Simulation.opening_year(edit self, chapter: Chapter) -> Year {
 
 // The family builds its first place and the motel. Strangers build the rest.
 fn Simulation.plan_builders(edit self) {
+  proved require @is_planned()
+  claim @is_planned() and @history == old @history
+
   for lot in 0..@history.buildings.size {
     trade = @history.buildings[lot].built_as
     if trade == :motel or trade == @family_plans[0].business.trade { continue }
@@ -88,16 +129,35 @@ fn Simulation.plan_builders(edit self) {
 
 // Everything happens on New Year's Day, so whoever leaves had the year before as their last.
 fn Simulation.live_through(edit self, year: Year) {
+  proved require @is_planned() and @is_before(year) and @awaits_builders(year, 0)
+  proved require year == first_year or not @history.family_places.is_empty()
+  claim @is_planned() and @is_before(year + 1) and @awaits_builders(year + 1, 0)
+  claim not @history.family_places.is_empty()
+
   if @family_plans.find_where(plan => plan.year == year) is some(index) {
     @begin_chapter(Chapter.all[index], year)
   }
 
   era = era_of(year, @history.bypass_year)
-  for lot in 0..@history.buildings.size { @test_tenant(lot, year, era) }
-  for lot in 0..@history.buildings.size { @seek_tenant(lot, year, era) }
+  for lot in 0..@history.buildings.size {
+    invariant @is_planned() and @is_before(year + 1) and @awaits_builders(year, 0)
+
+    @test_tenant(lot, year, era)
+  }
+
+  for lot in 0..@history.buildings.size {
+    invariant @is_planned() and @is_before(year + 1) and @awaits_builders(year, lot)
+
+    @seek_tenant(lot, year, era)
+  }
 }
 
 fn Simulation.begin_chapter(edit self, chapter: Chapter, year: Year) {
+  proved require @is_planned() and @is_before(year) and @awaits_builders(year, 0)
+  proved require year == first_year or not @history.family_places.is_empty()
+  claim @is_planned() and @is_before(year + 1) and @awaits_builders(year, 0)
+  claim not @history.family_places.is_empty()
+
   business = copy @family_plans[Int(chapter)].business
   lot = @family_lot(chapter, business.trade, year)
   if @history.family_places.last() is some(left) {
@@ -117,6 +177,13 @@ fn Simulation.begin_chapter(edit self, chapter: Chapter, year: Year) {
 
 // The family never goes back to a building, and would sooner rent an empty one than buy one out.
 fn Simulation.family_lot(edit self, chapter: Chapter, trade: Trade, year: Year) -> Size {
+  claim identical(self, Simulation { ..old self, rng: @rng }) and result < @history.buildings.size
+  claim if chapter is :arrival | :motel {
+    @history.buildings[result].built_as == trade
+  } else {
+    not @history.buildings[result].layers.is_empty()
+  }
+
   if chapter is :arrival | :motel {
     return @history.buildings.find_where(building => building.built_as == trade)
       else panic("every trade has a lot")
@@ -132,6 +199,11 @@ fn Simulation.family_lot(edit self, chapter: Chapter, trade: Trade, year: Year) 
 
 // A stranger's business may fail, or move to an empty building.
 fn Simulation.test_tenant(edit self, lot: Size, year: Year, era: Era) {
+  proved require @is_planned() and @is_before(year + 1) and @awaits_builders(year, 0)
+  claim @is_planned() and @is_before(year + 1) and @awaits_builders(year, 0)
+  claim @history.family_places == old @history.family_places
+  claim @history.buildings.size == old @history.buildings.size
+
   depth = @history.buildings[lot].layer_in(year) else return
   if @history.family_places.has(Place { lot, depth }) { return }
   stay = copy @history.buildings[lot].layers[depth].stay
@@ -151,6 +223,11 @@ fn Simulation.test_tenant(edit self, lot: Size, year: Year, era: Era) {
 }
 
 fn Simulation.seek_tenant(edit self, lot: Size, year: Year, era: Era) {
+  proved require @is_planned() and @is_before(year + 1) and @awaits_builders(year, lot)
+  claim @is_planned() and @is_before(year + 1) and @awaits_builders(year, lot + 1)
+  claim @history.family_places == old @history.family_places
+  claim @history.buildings.size == old @history.buildings.size
+
   business = @newcomer(lot, year, era) else return
   owner = people.stranger(edit @rng)
   @history.buildings[lot].open(business, owner, year)
