@@ -3,7 +3,7 @@ import random { Rng }
 import ./building { Building, Layer, Year, first_year, last_year }
 import ./directory { Business }
 import ./people { Chapter, Family }
-import ./simulation { Place }
+import ./simulation { Place, is_unbroken }
 import ./weathering { singles_out }
 
 pub type RouteNumber = Int where 1 <= it <= 999, "Choose a number from 1 to 999."
@@ -22,6 +22,8 @@ pub type Highway {
       singles_out(layer.remains, layer.stay.business.name, names_in(@directory))
     }
   }
+  // The family has a sign for each chapter, and their years follow on from 1930 to 1989.
+  claim @family_places.size == Chapter.all.size and is_unbroken(@buildings, @family_places)
 
 pub fn Highway.new(number: RouteNumber) -> Highway {
   var rng = random.stream(number, 0)
@@ -31,7 +33,10 @@ pub fn Highway.new(number: RouteNumber) -> Highway {
 
   names = names_in(listed)
   var buildings = List<Building>()
-  for building in history.buildings {
+  for lot, building in history.buildings {
+    invariant buildings.size == lot
+    invariant every done in 0..lot { has_same_stays(buildings[done], history.buildings[done]) }
+
     var worn = copy building
     worn.weather(building.layers.map(layer => exposed_places(layer, edit rng)), names)
     buildings.push(worn)
@@ -45,6 +50,11 @@ pub fn Highway.new(number: RouteNumber) -> Highway {
     bypass_year: history.bypass_year,
     family_places: history.family_places,
   }
+}
+
+spec fn has_same_stays(worn: Building, fresh: Building) -> Bool {
+  worn.layers.size == fresh.layers.size
+    and every depth, layer in fresh.layers { worn.layers[depth].stay == layer.stay }
 }
 
 // The weather gets at four tenths of the newest letters, and seven tenths of the oldest.

@@ -20,10 +20,27 @@ pub data History {
   bypass_year: Year,
 }
 
+// Each of these places has a sign. The first went up in the first year, each of the others went up
+// the year after the one before it was left, and the last was kept to the end.
+pub spec fn is_unbroken(buildings: [Building], places: [Place]) -> Bool {
+  (every place in places {
+    place.lot < buildings.size and place.depth < buildings[place.lot].layers.size
+  })
+    and every i, place in places {
+      stay = buildings[place.lot].layers[place.depth].stay
+      (i > 0 or stay.first == first_year)
+        and if places.get(i + 1) is some(next) {
+          stay.last + 1 == buildings[next.lot].layers[next.depth].stay.first
+        } else {
+          stay.last == last_year
+        }
+    }
+}
+
 // A business that's settled on before the first year, so that nobody else takes its name.
 data Plan { business: Business, year: Year }
 
-data Simulation {
+type Simulation {
   rng: Rng,
   family: Family,
   unused: List<Business>,
@@ -31,12 +48,16 @@ data Simulation {
   family_plans: List<Plan> = [],
   builders: Map<Size, Plan> = Map(),
 }
+  claim is_unbroken(@history.buildings, @history.family_places)
 
 // The plans are as they were settled before the first year. No stranger is to build on a lot that
 // the family will build on.
 spec fn Simulation.is_planned(self) -> Bool {
   @family_plans.size == Chapter.all.size
     and @family_plans[Int(Chapter.arrival)].year == first_year
+    and (every later in 0..@family_plans.size {
+      every earlier in 0..later { @family_plans[earlier].year < @family_plans[later].year }
+    })
     and @family_plans[Int(Chapter.motel)].business.trade == :motel
     and every lot, _ in @builders {
       lot < @history.buildings.size
@@ -52,6 +73,12 @@ spec fn Simulation.is_before(self, year: Int) -> Bool {
   }
 }
 
+// The family has a place for each chapter that was due before this year, and for no other.
+spec fn Simulation.is_on_schedule(self, year: Int) -> Bool {
+  @history.family_places.size <= @family_plans.size
+    and every i, plan in @family_plans { (i < @history.family_places.size) == (plan.year < year) }
+}
+
 // A lot stays bare until its builder's turn, and the next turn is this lot's in this year.
 spec fn Simulation.awaits_builders(self, year: Int, next_lot: Int) -> Bool {
   every lot, plan in @builders {
@@ -62,6 +89,9 @@ spec fn Simulation.awaits_builders(self, year: Int, next_lot: Int) -> Bool {
 }
 
 pub fn run(take rng: Rng, listed: [Business], family: Family) -> History {
+  claim result.family_places.size == Chapter.all.size
+  claim is_unbroken(result.buildings, result.family_places)
+
   var roofs: List<Trade> = Trade.all
   rng.shuffle(edit roofs)
   history = History {
@@ -76,7 +106,7 @@ pub fn run(take rng: Rng, listed: [Business], family: Family) -> History {
   for year in first_year..=last_year {
     invariant simulation.is_planned() and simulation.is_before(year)
     invariant simulation.awaits_builders(year, 0)
-    invariant year == first_year or not simulation.history.family_places.is_empty()
+    invariant simulation.is_on_schedule(year)
 
     simulation.live_through(year)
   }
@@ -86,6 +116,7 @@ pub fn run(take rng: Rng, listed: [Business], family: Family) -> History {
 
 fn Simulation.plan_family(edit self) {
   proved require @family_plans.is_empty() and @builders.is_empty()
+  proved require 1965 <= @history.bypass_year <= 1969
   claim @is_planned() and @history == old @history and @builders.is_empty()
 
   var earlier_trades = List<Trade>()
@@ -130,9 +161,9 @@ fn Simulation.plan_builders(edit self) {
 // Everything happens on New Year's Day, so whoever leaves had the year before as their last.
 fn Simulation.live_through(edit self, year: Year) {
   proved require @is_planned() and @is_before(year) and @awaits_builders(year, 0)
-  proved require year == first_year or not @history.family_places.is_empty()
+  proved require @is_on_schedule(year)
   claim @is_planned() and @is_before(year + 1) and @awaits_builders(year + 1, 0)
-  claim not @history.family_places.is_empty()
+  claim @is_on_schedule(year + 1)
 
   if @family_plans.find_where(plan => plan.year == year) is some(index) {
     @begin_chapter(Chapter.all[index], year)
@@ -154,9 +185,9 @@ fn Simulation.live_through(edit self, year: Year) {
 
 fn Simulation.begin_chapter(edit self, chapter: Chapter, year: Year) {
   proved require @is_planned() and @is_before(year) and @awaits_builders(year, 0)
-  proved require year == first_year or not @history.family_places.is_empty()
+  proved require @is_on_schedule(year) and @family_plans[Int(chapter)].year == year
   claim @is_planned() and @is_before(year + 1) and @awaits_builders(year, 0)
-  claim not @history.family_places.is_empty()
+  claim @is_on_schedule(year + 1)
 
   business = copy @family_plans[Int(chapter)].business
   lot = @family_lot(chapter, business.trade, year)
@@ -201,7 +232,7 @@ fn Simulation.family_lot(edit self, chapter: Chapter, trade: Trade, year: Year) 
 fn Simulation.test_tenant(edit self, lot: Size, year: Year, era: Era) {
   proved require @is_planned() and @is_before(year + 1) and @awaits_builders(year, 0)
   claim @is_planned() and @is_before(year + 1) and @awaits_builders(year, 0)
-  claim @history.family_places == old @history.family_places
+  claim @history.family_places == old @history.family_places and @family_plans == old @family_plans
   claim @history.buildings.size == old @history.buildings.size
 
   depth = @history.buildings[lot].layer_in(year) else return
@@ -225,7 +256,7 @@ fn Simulation.test_tenant(edit self, lot: Size, year: Year, era: Era) {
 fn Simulation.seek_tenant(edit self, lot: Size, year: Year, era: Era) {
   proved require @is_planned() and @is_before(year + 1) and @awaits_builders(year, lot)
   claim @is_planned() and @is_before(year + 1) and @awaits_builders(year, lot + 1)
-  claim @history.family_places == old @history.family_places
+  claim @history.family_places == old @history.family_places and @family_plans == old @family_plans
   claim @history.buildings.size == old @history.buildings.size
 
   business = @newcomer(lot, year, era) else return
