@@ -1,15 +1,13 @@
 // The year that she has relit, if any.
 import ./journal
-import ./rules/building { Year, first_year, last_year }
+import ./rules/building { Year, last_year }
 
 pub var year: Year? = none
 pub var is_playing = false
 
 pub live is_on = @year is not none
 
-pub live recovered = List
-  .filled_by(last_year - first_year + 1, i => first_year + i)
-  .filter(each_year => journal.notebook.has_recovered(journal.road, each_year))
+pub live recovered = journal.notebook.recovered_years(journal.road)
 
 pub fn relight(chosen: Year) {
   @year = chosen

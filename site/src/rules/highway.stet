@@ -64,27 +64,60 @@ fn exposed_places(layer: Layer, edit rng: Rng) -> List<Int> {
   rng.sample(List.filled_by(size, at => at), size * percent / 100)
 }
 
-fn names_in(listed: [Business]) -> List<Text> { listed.map(business => business.name) }
+fn names_in(listed: [Business]) -> List<Text> {
+  claim result.size == listed.size and every i, business in listed { result[i] == business.name }
 
-pub fn Highway.names(self) -> List<Text> { names_in(@directory) }
+  listed.map(business => business.name)
+}
+
+pub fn Highway.names(self) -> List<Text> {
+  claim result.size == @directory.size
+  claim every i, business in @directory { result[i] == business.name }
+
+  names_in(@directory)
+}
 
 pub fn Highway.has(self, place: Place) -> Bool {
   place.lot < @buildings.size and place.depth < @buildings[place.lot].layers.size
 }
 
-pub fn Highway.layer(self, place: Place) -> read Layer { @buildings[place.lot].layers[place.depth] }
+// Many claims go through this, so its own claim stops a change here from changing what they mean.
+pub fn Highway.layer(self, place: Place) -> read Layer {
+  require @has(place)
+  claim never panics
+  claim result == @buildings[place.lot].layers[place.depth]
 
-pub fn Highway.place_of(self, chapter: Chapter) -> Place { @family_places[Int(chapter)] }
+  @buildings[place.lot].layers[place.depth]
+}
+
+pub fn Highway.place_of(self, chapter: Chapter) -> Place {
+  claim result == @family_places[Int(chapter)] and @has(result)
+
+  @family_places[Int(chapter)]
+}
 
 pub fn Highway.chapter_at(self, place: Place) -> Chapter? {
+  claim every chapter: Chapter { (result == chapter) == (@place_of(chapter) == place) }
+
   Chapter.all.first_where(chapter => @place_of(chapter) == place)
 }
 
 // Every sign on the road, from the west and from the bare wall.
 pub fn Highway.places(self) -> List<Place> {
+  claim every place: Place { result.has(place) == @has(place) }
+  claim result.size == @buildings.sum(building => building.layers.size)
+
   var places = List<Place>()
   for lot, building in @buildings {
-    for depth in 0..building.layers.size { places.push(Place { lot, depth }) }
+    invariant every place: Place { places.has(place) == (@has(place) and place.lot < lot) }
+
+    for depth in 0..building.layers.size {
+      invariant every place: Place {
+        places.has(place) == (@has(place) and (place.lot, place.depth) < (lot, depth))
+      }
+
+      places.push(Place { lot, depth })
+    }
   }
 
   places

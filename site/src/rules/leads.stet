@@ -8,11 +8,26 @@ import ./story { name_in, stay_in }
 
 // The key is a lead to the motel, so there's always one to follow until the history is whole.
 pub fn has_lead(road: Highway, notes: Notes, chapter: Chapter) -> Bool {
+  claim result
+    == (not notes.has_read(road, road.place_of(chapter))
+      and (chapter == :motel or any other: Chapter {
+        (Int(other) - Int(chapter)).abs() == 1 and notes.has_read(road, road.place_of(other))
+      }))
+
   not notes.has_found(road, chapter)
     and (chapter == :motel or found_neighbor(road, notes, chapter) is not none)
 }
 
+// She's never left with nothing to go on, on any highway and in whatever order she finds things.
+pub proof fn there_is_always_a_lead(road: Highway, notes: Notes) {
+  claim notes.is_complete(road) != any chapter: Chapter { has_lead(road, notes, chapter) }
+}
+
 fn found_neighbor(road: Highway, notes: Notes, chapter: Chapter) -> Chapter? {
+  claim if result is some(other) {
+    (Int(other) - Int(chapter)).abs() == 1 and notes.has_read(road, road.place_of(other))
+  }
+
   notes.found_chapters(road).last_where(found => (Int(found) - Int(chapter)).abs() == 1)
 }
 

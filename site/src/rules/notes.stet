@@ -1,5 +1,6 @@
 // What the traveler has worked out about one highway, and what that lets her see.
 import json { Json }
+import ./building { first_year, last_year }
 import ./highway { Highway }
 import ./people { Chapter }
 import ./simulation { Place }
@@ -21,12 +22,15 @@ pub fn judge(road: Highway, place: Place, name: Str) -> Verdict {
   spec layer = road.layer(place)
   spec is_listed = road.names().has(name)
 
+  // Her answer follows from the surviving letters and the directory.
+  claim (result == :right) == (is_listed and fits(layer.remains, name))
+
   // No wrong name is accepted, and the right one is never refused.
   claim (result == :right) == (is_listed and name == layer.stay.business.name)
 
   // The reason that she's given is true.
   claim (result == :unlisted) == not is_listed
-  claim if result == :wrong_length { name.size != layer.stay.business.name.size }
+  claim (result == :wrong_length) == (is_listed and name.size != layer.stay.business.name.size)
   claim if result is :clash(at) {
     at < name.size and layer.remains[at] is not none and layer.remains[at] != some(name[at])
   }
@@ -39,12 +43,32 @@ pub fn judge(road: Highway, place: Place, name: Str) -> Verdict {
 
 pub fn Notes.has_read(self, road: Highway, place: Place) -> Bool {
   require road.has(place)
+  spec sign = road.buildings[place.lot].layers[place.depth].stay.business
+  claim result == @readings.has(Reading { lot: place.lot, depth: place.depth, name: sign.name })
 
   name = road.layer(place).stay.business.name
   @readings.any(it => it.lot == place.lot and it.depth == place.depth and it.name == name)
 }
 
 pub fn Notes.write(edit self, place: Place, name: Str) {
+  claim @has_knocked == old @has_knocked
+  claim every reading: Reading {
+    @readings.has(reading)
+      == ((old @readings).has(reading)
+        or (reading.lot == place.lot and reading.depth == place.depth and reading.name == name))
+  }
+
+  // The right name reads this sign, and no other. No name makes her forget one that she had read.
+  claim every road: Highway {
+    every sign: Place {
+      if road.has(sign) {
+        @has_read(road, sign)
+          == ((old self).has_read(road, sign)
+            or (sign == place and name == road.layer(sign).stay.business.name))
+      }
+    }
+  }
+
   reading = Reading { lot: place.lot, depth: place.depth, name }
   if not @readings.has(reading) { @readings.push(reading) }
 }
@@ -54,18 +78,52 @@ pub fn Notes.has_found(self, road: Highway, chapter: Chapter) -> Bool {
 }
 
 pub fn Notes.found_chapters(self, road: Highway) -> List<Chapter> {
+  claim every chapter: Chapter {
+    result.has(chapter) == @has_read(road, road.place_of(chapter))
+  }
+
   Chapter.all.filter(chapter => @has_found(road, chapter))
 }
 
 pub fn Notes.is_complete(self, road: Highway) -> Bool {
+  claim result == every chapter: Chapter { @has_read(road, road.place_of(chapter)) }
+
+  // The trail ends just when no year is left dark.
+  claim result == every year in first_year..=last_year { @has_recovered(road, year) }
+
+  prove every chapter: Chapter {
+    place = road.place_of(chapter)
+    @has_recovered(road, road.layer(place).stay.first) == @has_read(road, place)
+  }
+
   Chapter.all.all(chapter => @has_found(road, chapter))
 }
 
 // A year is recovered once she knows where the family was in it.
 pub fn Notes.has_recovered(self, road: Highway, year: Int) -> Bool {
+  claim every chapter: Chapter {
+    stay = road.layer(road.place_of(chapter)).stay
+    if stay.first <= year <= stay.last { result == @has_read(road, road.place_of(chapter)) }
+  }
+
+  // Nothing is given away to a blank notebook, and no year outside the sixty is ever lit.
+  claim if result { not @readings.is_empty() and first_year <= year <= last_year }
+
   Chapter.all.any(
     chapter => @has_found(road, chapter) and road.layer(road.place_of(chapter)).stay.covers(year)
   )
+}
+
+pub fn Notes.recovered_years(self, road: Highway) -> List<Int> {
+  claim every year: Int { result.has(year) == @has_recovered(road, year) }
+  claim every i in 1..result.size { result[i - 1] < result[i] }
+
+  var years = List<Int>()
+  for year in first_year..=last_year {
+    if @has_recovered(road, year) { years.push(year) }
+  }
+
+  years
 }
 
 // The letters that she knows of a sign: all of them if she has read it, or else those that survive.

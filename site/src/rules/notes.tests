@@ -25,6 +25,18 @@ test "finding the motel recovers just its years" {
     == [false, true, true, false]
 }
 
+test "the recovered years skip a chapter that she hasn't found, in whatever order she read" {
+  road = Highway(54)
+  var notes = Notes {}
+  expect notes.recovered_years(road).is_empty()
+  notes.write(Place { lot: 8, depth: 1 }, "RAINBOW PIES")
+  notes.write(Place { lot: 6, depth: 0 }, "STAR MARKET")
+
+  // The same name hung at mile 6 from 1937 to 1945, but she hasn't read it there.
+  expect notes.recovered_years(road)
+    == [1930, 1931, 1932, 1933, 1934, 1935, 1936, 1946, 1947, 1948, 1949, 1950, 1951]
+}
+
 test "a stranger's sign recovers no year" {
   road = Highway(54)
   var notes = Notes {}
