@@ -1,6 +1,8 @@
 import icons { Icon }
 import ./panels/driving { Driving }
 import ./detour { Detour }
+import ./guessing
+import ./journal
 import ./keys
 import ./lens
 import ./notebook/ending { LastDoor }
@@ -10,6 +12,14 @@ import ./night
 import ./panels/relighting { Relighting }
 import ./panels/route { Route }
 import ./panels/windshield { Windshield }
+import ./rules/notes { Notes }
+
+// A name gets into her notes only by being offered, which has it judged.
+claim never uses journal.write except [guessing.offer]
+claim never uses Notes.write except [journal.write]
+
+// Nothing else on the page can change or erase what's saved.
+claim never uses Storage.set except [journal.write, journal.note_the_visit, journal.take_route]
 
 view Page() {
   var is_leaving = false
