@@ -1,5 +1,5 @@
 import test_tabs { css, open_blank_tab, open_tab, wait }
-import ./helpers { read_sign, rubbing, set_out, stop_at }
+import ./helpers { read_sign, resume, rubbing, set_out, stop_at }
 import ./rules/highway { Highway }
 import ./scene/lettering
 
@@ -24,6 +24,31 @@ test "each wall is drawn with its coats in order, and each letter in its own pla
       expect tab.attribute(drawn, "transform")
         == "translate({at * 16 + if mark is none { 5 } else { 0 }} 0)"
     }
+  }
+}
+
+// Highway 3 has a wall of five coats.
+test "on other highways too, the walls show the surviving letters and no others" with test_tabs {
+  set_time_limit(120s)
+  road = Highway(each(3, 500, 999))
+  tab = resume(road, [])
+  for lot, building in road.buildings {
+    var marks = List<Text>()
+    for depth, layer in building.layers {
+      for at, mark in layer.remains {
+        if mark == ' ' { continue }
+        drawn = if mark is some(letter) {
+          ".painted[d='{lettering.stroke(letter)}']"
+        } else {
+          ".holes"
+        }
+
+        marks.push("[data-lot='{lot}'] .coat:nth-child({depth + 1}) {drawn}[data-at='{at}']")
+      }
+    }
+
+    expect tab.count(css(marks.join(","))) == marks.size
+    expect tab.count(css("[data-lot='{lot}'] .letters > *")) == marks.size
   }
 }
 

@@ -1,9 +1,25 @@
+import json
 import test_tabs { BrowserTab, css, open_tab, wait }
+import ./rules/highway { Highway }
+import ./rules/notes { Notes }
+import ./rules/simulation { Place }
 
 // Few frames are drawn, since a test has no need to watch the car move.
 pub fn set_out() -> BrowserTab {
   tab = open_tab("/")
   tab.set_frame_rate(2)
+  tab
+}
+
+// Starts on this highway, with these signs already read.
+pub fn resume(road: Highway, signs: [Place]) -> BrowserTab {
+  var notes = Notes {}
+  for sign in signs { notes.write(sign, road.layer(sign).stay.business.name) }
+
+  tab = set_out()
+  saved = "\{\"route\":{road.number},\"notebooks\":[[{road.number},{json.encode(notes)}]]\}"
+  tab.store(:local, "glovebox", saved)
+  tab.reload()
   tab
 }
 

@@ -1,5 +1,7 @@
 import test_tabs { css, wait }
-import ../helpers { read_sign, set_out }
+import ../helpers { read_sign, resume, set_out, take_highway }
+import ../rules/highway { Highway }
+import ../rules/people { Chapter }
 
 test "following the leads tells the whole story, and ends at the last door" with test_tabs {
   set_time_limit(120s)
@@ -32,4 +34,22 @@ test "following the leads tells the whole story, and ends at the last door" with
 
   tab.reload()
   expect tab.count(css("dialog")) == 0 and tab.has_text(css(".ending"), "February 1957.")
+}
+
+test "the last door stays shut while any one place is missing" with test_tabs {
+  road = Highway(1)
+  missing = each(Chapter.all)
+  tab = resume(road, road.places().filter(place => place != road.place_of(missing)))
+  expect tab.is_visible("5 of 6 places found") and tab.count(css(".ending")) == 0
+}
+
+test "another tab can't take her to an ending that she hasn't earned" with test_tabs {
+  set_time_limit(60s)
+  road = Highway(1)
+  tab = resume(road, Chapter.all.map(chapter => road.place_of(chapter)))
+  expect tab.has_text(css(".ending"), "Gold Spur Gifts is the one place")
+  tab.click("Knock on the door")
+  expect tab.has_text(css("dialog"), "August 1958.") and tab.is_visible("Relight 1958")
+  take_highway(set_out(), "2")
+  expect tab.count(css("dialog")) == 0 and tab.is_visible("Whose motel was it?")
 }

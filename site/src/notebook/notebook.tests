@@ -1,5 +1,7 @@
 import test_tabs { css, wait }
-import ../helpers { read_sign, set_out, stop_at, verdict }
+import ../helpers { read_sign, resume, set_out, stop_at, verdict }
+import ../rules/highway { Highway }
+import ../rules/story
 
 with test_tabs
 
@@ -21,6 +23,25 @@ test "the key is the first lead, and the motel leads both back and forward" {
       + "of Red Mesa Gifts.",
   ]
   expect tab.count(css(".nudge")) == 0
+}
+
+test "each chapter has its own story, and each lead its own mile" {
+  road = Highway(999)
+  tab = resume(road, [road.place_of(:kitchen), road.place_of(:homecoming)])
+  expect tab.texts(css("article p:last-child"))
+    == [story.tell(road, :kitchen), story.tell(road, :homecoming)]
+  expect tab.texts(css(".lead p")) == [
+    "A deed shows that Silas built their first place himself. It was a filling station, and the "
+      + "roof should give it away.",
+    "A menu shows that after the war, Cora had a cafe 5 miles east of her first one.",
+    "Find the Oasis Motel. Motels were built under a row of gables, and its name will be in the "
+      + "oldest coat of paint.",
+    "A clipping says that Lorna Kowalski opened an ice cream stand, and painted its name straight "
+      + "over that of Royal Curios.",
+  ]
+  for nth in 1..=4 { tab.click(css(".lead:nth-of-type({nth}) button")) }
+
+  expect tab.texts(css(".nudge")) == ["Try mile 9.", "Try mile 7.", "Try mile 4.", "Try mile 6."]
 }
 
 test "places that she stumbles on are put in the order of their years" {

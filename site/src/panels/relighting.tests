@@ -1,5 +1,6 @@
 import test_tabs { BrowserTab, css, wait }
-import ../helpers { read_sign, set_out }
+import ../helpers { read_sign, resume, set_out }
+import ../rules/highway { Highway }
 
 with test_tabs
 
@@ -106,4 +107,49 @@ test "a lit sign has its own trade's emblem, and the traffic thins after the byp
   expect tab.count(css(".passing")) == 9 and tab.count(css(".interstate")) == 0
   tab.type("Year", "1966")
   expect tab.count(css(".passing")) == 1 and tab.count(css(".interstate")) == 1
+}
+
+// She has read the family's second and fifth places, and the oldest sign at mile 1.
+test "in each of the sixty years, the strip lights what hung there, as far as she knows it" {
+  set_time_limit(120s)
+  road = Highway(999)
+  signs = [road.place_of(:kitchen), road.place_of(:aftermath), road.places()[0]]
+  tab = resume(road, signs)
+  tab.click("Relight the strip")
+  decade = each(1930, 1940, 1950, 1960, 1970, 1980)
+  for night in decade..decade + 10 {
+    tab.type("Year", "{night}")
+    is_recovered = 1938 <= night <= 1945 or 1969 <= night <= 1979
+    var tubes = List<Text>(), lit = 0
+    for place in road.places() {
+      layer = road.layer(place)
+      if not is_recovered or not layer.stay.first <= night <= layer.stay.last { continue }
+      lit += 1
+      for at, letter in layer.stay.business.name.bytes {
+        if layer.remains[at] is none and not signs.has(place) { continue }
+        tubes.push("[data-lit='{place.lot}'] .core [data-at='{at}'][data-letter='{Char(letter)}']")
+      }
+    }
+
+    expect year(tab) == "{night}"
+    expect tab.count(css("[data-lit]")) == lit and tab.count(css(".route .lit")) == lit
+    expect tab.count(css(".core [data-letter]")) == tubes.size
+    if is_recovered { expect tab.count(css(tubes.join(","))) == tubes.size }
+  }
+}
+
+test "relighting starts at the family's place that she's at, and playing skips a gap" {
+  road = Highway(999)
+  tab = resume(road, [road.place_of(:kitchen), road.place_of(:aftermath)])
+  tab.click("Relight the strip")
+  expect year(tab) == "1974" and tab.has_text(css(".here"), "Mile 6: Blue Moon Freeze")
+  tab.click("Back to today")
+  tab.click("Mile 2")
+  tab.click("Relight the strip")
+  expect year(tab) == "1941" and tab.has_text(css(".here"), "Mile 2: Vega Cafe")
+
+  tab.type("Year", "1945")
+  tab.click("Play")
+  wait(1s)
+  expect year(tab) == "1969" and tab.is_visible("Drive to the family's Blue Moon Freeze")
 }
