@@ -1,12 +1,24 @@
 import test_tabs { css, open_blank_tab, open_tab, wait }
-import ./helpers { read_sign, resume, rubbing, set_out, stop_at }
+import ./helpers { are_just, read_sign, resume, rubbing, set_out, stop_at }
 import ./rules/highway { Highway }
 import ./scene/lettering
+import ./scene/roofs
 
 test "the strip has ten buildings, each under its own roof" with test_tabs {
   tab = open_tab("/")
   expect tab.count(css(".lot")) == 10
   expect tab.attribute(css(".lot[data-roof='Row of gables']"), "transform") == "translate(1460 505)"
+}
+
+test "each building is drawn under the roof of the trade that built it" with test_tabs {
+  tab = open_tab("/")
+  for lot, building in Highway(54).buildings {
+    trade = building.layers[0].stay.business.trade
+
+    // A pump canopy is a rounded bar, and every other roof is drawn along its outline.
+    shape = if trade == :fuel { "rect[width='586']" } else { "[d='{roofs.outline(trade)}']" }
+    expect tab.count(css("[data-lot='{lot}'] {shape}")) > 0
+  }
 }
 
 test "each wall is drawn with its coats in order, and each letter in its own place" with test_tabs {
@@ -47,8 +59,7 @@ test "on other highways too, the walls show the surviving letters and no others"
       }
     }
 
-    expect tab.count(css(marks.join(","))) == marks.size
-    expect tab.count(css("[data-lot='{lot}'] .letters > *")) == marks.size
+    expect are_just(tab, "[data-lot='{lot}'] .letters > *", marks)
   }
 }
 

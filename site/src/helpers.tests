@@ -54,3 +54,10 @@ pub fn take_highway(tab: BrowserTab, number: Str) {
   tab.click("Drive there")
   wait(2s)
 }
+
+// Whether the elements of this kind are just those listed. It takes two reads, however many there
+// are.
+pub fn are_just(tab: BrowserTab, kind: Str, listed: [Text]) -> Bool {
+  tab.count(css(kind)) == listed.size
+    and (listed.is_empty() or tab.count(css(listed.join(","))) == listed.size)
+}

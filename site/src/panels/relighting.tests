@@ -1,5 +1,5 @@
 import test_tabs { BrowserTab, css, wait }
-import ../helpers { read_sign, resume, set_out }
+import ../helpers { are_just, read_sign, resume, set_out }
 import ../rules/highway { Highway }
 
 with test_tabs
@@ -120,21 +120,26 @@ test "in each of the sixty years, the strip lights what hung there, as far as sh
   for night in decade..decade + 10 {
     tab.type("Year", "{night}")
     is_recovered = 1938 <= night <= 1945 or 1969 <= night <= 1979
-    var tubes = List<Text>(), lit = 0
+    var tubes = List<Text>(), boards = List<Text>(), dots = List<Text>()
     for place in road.places() {
-      layer = road.layer(place)
+      (lot, layer) = (place.lot, road.layer(place))
       if not is_recovered or not layer.stay.first <= night <= layer.stay.last { continue }
-      lit += 1
+      board = "[data-lit='{lot}'][transform='translate({lot * 730} 505)']"
+      boards.push(board)
+      dots.push("[aria-label='Mile {lot + 1}'] .lit")
       for at, letter in layer.stay.business.name.bytes {
         if layer.remains[at] is none and not signs.has(place) { continue }
-        tubes.push("[data-lit='{place.lot}'] .core [data-at='{at}'][data-letter='{Char(letter)}']")
+        tubes.push("{board} .core [data-at='{at}'][data-letter='{Char(letter)}']")
       }
     }
 
     expect year(tab) == "{night}"
-    expect tab.count(css("[data-lit]")) == lit and tab.count(css(".route .lit")) == lit
-    expect tab.count(css(".core [data-letter]")) == tubes.size
-    if is_recovered { expect tab.count(css(tubes.join(","))) == tubes.size }
+    expect are_just(tab, "[data-lit]", boards) and are_just(tab, ".route .lit", dots)
+    expect are_just(tab, ".core [data-letter]", tubes)
+
+    // A night that she hasn't recovered has today's ten ruins.
+    built = road.buildings.count(building => building.layers[0].stay.first <= night)
+    expect tab.count(css(".lot")) == if is_recovered { built } else { 10 }
   }
 }
 

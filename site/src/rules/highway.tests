@@ -34,6 +34,7 @@ fn check_signs(road: Highway) {
     expect seen.has('_')
     expect road.directory.filter(listed => could_be(seen, listed.name)) == [layer.stay.business]
     expect layer.stay.first >= layer.stay.business.trade.since
+    expect (layer.stay.ending == :lasted) == (layer.stay.last == 1989)
   }
 }
 

@@ -42,3 +42,12 @@ test "a failure is blamed on the year that the business couldn't face" {
     "Starved by the interstate.",
   ]
 }
+
+test "a business that didn't fail has its own years and its own fate" {
+  business = directory.Business { name: "MESA GAS", trade: :fuel }
+  stay = Stay { business, owner: "Ida Roy", first: 1989, last: 1989, ending: :lasted }
+  expect years(stay) == "1989" and years(Stay { ..stay, first: 1988 }) == "1988–1989"
+  expect fate(stay, 1966) == "Still open when the records end."
+  expect fate(Stay { ..stay, ending: :sold }, 1966) == "Sold up."
+  expect fate(Stay { ..stay, ending: :moved(0) }, 1966) == "Moved to mile 1."
+}
