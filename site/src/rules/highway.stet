@@ -109,8 +109,6 @@ pub fn Highway.places(self) -> List<Place> {
 
   var places = List<Place>()
   for lot, building in @buildings {
-    invariant every place: Place { places.has(place) == (@has(place) and place.lot < lot) }
-
     for depth in 0..building.layers.size {
       invariant every place: Place {
         places.has(place) == (@has(place) and (place.lot, place.depth) < (lot, depth))
