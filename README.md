@@ -24,45 +24,77 @@ It's written in Stet, whose pages are experimental. It has only been tried in Ch
 
 ## The rules that it keeps
 
-Proved, for every input:
+### Proved
+
+These hold for every highway and any notes, whenever the code returns. That it does return, and
+doesn't panic, is only tested.
 
 1. **A building has at most one business in any year, and its coats of paint are in that order.**
-   Each business left before any that's painted over it arrived (`Building`). That the simulation
-   never asks to open in an occupied building isn't proved: it's checked on every call.
+   Each business left before any that's painted over it arrived (`Building`), and the simulation
+   never opens one in an occupied building (`Building.open`).
 2. **A surviving letter keeps its exact position** in the original name (`Building`, `weather`).
 3. **Weathering spares enough of every sign** that no other name in the directory fits it
    (`Highway`). The brief asks this only of the signs that are needed, and here that's all of them.
-4. **A name is accepted exactly when it's the sign's own, and is in the directory.** `judge` goes
-   only by the surviving letters and the directory, and its reason for a refusal is true. The
-   page's wording of that reason is only tested.
-5. **The sign that's chosen to light in a recovered year is the one that hung there then,** and none
+   That the sign's own name is in the directory, and that it loses any letters, are only tested.
+4. **The family has six signs, whose years follow on from 1930 to 1989** with no gap and no overlap
+   (`Highway`). Whose names are on them, and that they're on six different walls, are only tested.
+5. **A name is accepted exactly when it's the sign's own, and is in the directory.** That's also
+   exactly when it's listed and fits the surviving letters, and the reason for a refusal is true
+   (`judge`). The page's wording of that reason is only tested.
+6. **A sign counts as read exactly when her notes have its own name at its own place.** Writing that
+   name reads that sign and no other, and no writing makes her forget one (`has_read`, `write`).
+7. **A year is recovered exactly when she has read the family's sign of that year**
+   (`has_recovered`, `recovered_years`). The history is complete exactly when all sixty are
+   (`is_complete`), and until then there's always a lead (`there_is_always_a_lead`). What a lead
+   says is only tested.
+8. **The sign that's chosen to light in a recovered year is the one that hung there then,** and none
    is chosen in any other year (`lit_sign`). Its letters are just the surviving ones until you've
-   read it (`known_letters`). Working out which signs you've read, and which years they recover, is
-   only tested.
+   read it (`known_letters`).
 
-Tested on all 999 highways:
+The compiler also checks that only the journal's three changes can save anything, and that a name is
+written only by `guessing.offer` (app.stet). That `offer` writes just the names that were judged
+right, and that the journal files them under the right highway, are only tested. No claim covers
+what's drawn.
 
-- The simulation finishes, and every sign's name is in the directory and has lost some letters.
+Checked as it runs: that a sign which the page asks about exists, and that a save can be read. One
+that can't is set aside, and she starts afresh.
+
+### Tested on all 999 highways
+
+- Each is the highway that was first released under its number: the same directory, family, roofs,
+  businesses, years and surviving letters (by fingerprint), and the same one of the three endings.
+- The simulation finishes. Every sign's name is in the directory and has lost some letters, and
+  every name can be both painted and typed.
 - Each roof matches the building's first business, and a business that moves reopens the next year.
-- The family is in business in all sixty years, in six different buildings.
-- The leads that give a roof or a distance point to the right building.
+- The family's six signs are in their names, and in six different buildings.
+- Each lead, followed by its words alone, fits the family's sign and names whoever kept it. It fits
+  no other building, except that on 17 highways the clipping is true of a second wall as well.
+- The years and businesses that the story names agree with the road, and the register's entry is
+  from a year when the motel was open and the interstate wasn't.
 
-Tested in page tests, mostly on Highway 54: that the walls are drawn with each coat and letter in
-its place, the notebook and the relit strip show the right names and years, and the whole trail can
-be followed to its end. They also cover wrong guesses, interrupted drives and zooms, the keys, two
-tabs, damaged saves and a phone's screen. How the drawings look was only checked by eye.
+These run as native code. `stet test --js site/src/rules` runs them as the page's JavaScript.
+
+### Tested on the page
+
+Mostly on Highways 54 and 999: that each roof, coat and letter is drawn in its place, the notebook
+shows the right names, years and leads, each of the sixty nights lights the right signs, and the
+whole trail can be followed to its end but not cut short. Notes that the first release saved still
+count. The tests also cover wrong guesses, interrupted drives and zooms, the keys, two tabs, damaged
+saves and a phone's screen. How the drawings look was only checked by eye.
 
 ## The code
 
 | In site/src | |
 |-|-|
-| rules/ | The simulation, weathering, notes, story and leads. It has no vars or views, and holds all the claims. Start at highway.stet. |
+| rules/ | The simulation, weathering, notes, story and leads. It has no vars or views, and holds all the proofs. Start at highway.stet. |
 | scene/ | The SVG: landscape, roofs, paint, neon, and an alphabet of single strokes. |
 | panels/, notebook/ | The dashboard and the notebook. |
 | journal, trip, lens, night, guessing | The page's state. |
 
 Saved notes name a sign by its place and its name. So a change to the simulation, or to the order of
-its random draws, makes new highways on which old notes count for nothing.
+its random draws, makes new highways on which old notes count for nothing. So could a new version of
+Stet, which doesn't promise that `between`, `chance` and `choice` will draw as they do now. If the
+fingerprints in rules/highway.tests stop matching, mend the code and leave them as they are.
 
 Of Stet's parts, it uses the look, zoomable, tabs, dialog, combobox, shortcuts and icons. It leaves
 extra/data_table, since the directory is a page of names to press, with no columns to sort, and
