@@ -53,3 +53,11 @@ test "the keys are listed" {
   tab.click("Keys")
   expect tab.has_text(css("dialog"), "Drive west")
 }
+
+test "the arrows drive once she has read about them" {
+  tab = set_out()
+  tab.click("Keys")
+  tab.click("Close")
+  tab.press("right")
+  expect tab.texts(css(".wheel h2")) == ["Mile 2"]
+}
