@@ -1,4 +1,4 @@
-import test_tabs { css, role, wait }
+import test_tabs { BrowserTab, css, role, wait }
 import ./helpers { read_sign, rubbing, set_out, stop_at }
 
 with test_tabs
@@ -60,4 +60,50 @@ test "the arrows drive once she has read about them" {
   tab.click("Close")
   tab.press("right")
   expect tab.texts(css(".wheel h2")) == ["Mile 2"]
+}
+
+// Each control that has the focus in turn, apart from those that have a use for these arrows.
+fn for_each_control(tab: BrowserTab, except: Str, check_keys: fn()) {
+  var tried = 0
+  for _ in 0..tab.count(css("button, input, [tabindex]")) {
+    tab.press("tab")
+    if tab.count(css(":focus:not({except})")) == 0 { continue }
+    check_keys()
+    tried += 1
+  }
+
+  expect tried >= 20
+}
+
+test "wherever the focus is, left and right drive, unless that control has a use for them" {
+  set_time_limit(120s)
+  tab = set_out()
+  tab.click("Mile 5")
+  for_each_control(tab, "[role=tab]", () => {
+    tab.press("right")
+    expect tab.texts(css(".wheel h2")) == ["Mile 6"]
+    tab.press("left")
+    expect tab.texts(css(".wheel h2")) == ["Mile 5"]
+  })
+}
+
+test "wherever the focus is at a wall, up and down change the coat, with the same exception" {
+  set_time_limit(120s)
+  tab = set_out()
+  stop_at(tab, 3)
+  for_each_control(tab, ".zoomable-frame, input, [role=tabpanel]", () => {
+    tab.press("down")
+    expect tab.texts(css(".coats [aria-pressed=true]")) == ["1 down"]
+    tab.press("up")
+    expect tab.texts(css(".coats [aria-pressed=true]")) == ["Top coat"]
+  })
+}
+
+test "at a wall, the arrows still move the picture and the notebook's page, and nothing else" {
+  tab = set_out()
+  stop_at(tab, 3)
+  for key in ["down", "right"] { tab.press_in(css(".zoomable-frame"), key) }
+
+  tab.press_in(role(:tabpanel), "down")
+  expect rubbing(tab) == "V_GA _UR__S"
 }
