@@ -52,7 +52,8 @@ fn drive_on(miles: Int) {
   trip.drive_to(trip.stop + miles)
 }
 
-// For a part of the page that has its own use for the arrows, such as a slider.
+// For a control that has its own use for the arrows, such as a slider. Put it on that control
+// alone, since it leaves the arrows dead everywhere inside it.
 pub fn keep_arrows(event: KeyEvent) {
   if event.key.starts_with("Arrow") { event.stop_propagation() }
 }

@@ -1,6 +1,6 @@
 .notebook {
   display: grid; grid-template: auto minmax(0, 1fr) auto / minmax(0, 1fr); min-height: 0;
-  background: #f5ecd7; box-shadow: inset 14px 0 14px -12px #4a301888; color: #2a211d;
+  background: #f5ecd7; box-shadow: inset 14px 0 14px -12px #4a301888; color: #2a211d; outline: none;
 }
 
 .notebook :global([role="tablist"]) { padding: 0.4rem 1.4rem 0; border-color: #d6c7a6 }

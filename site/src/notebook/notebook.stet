@@ -23,17 +23,25 @@ pub action turn_to(chapter: Chapter) {
 
 // Its children go along the bottom edge.
 pub view Notebook(children: view()) {
-  <aside class="notebook light" aria-label="Notebook" on.keydown={keys.keep_arrows(event)}>
+  <aside class="notebook light" aria-label="Notebook" tabindex="-1">
     <tabs.Tabs
       id="notebook"
       aria-label="Notebook"
       items={Section.all}
       selected={@section}
       on.select={@section = value}
+      on.keydown={if event.key is "ArrowLeft" | "ArrowRight" { keys.keep_arrows(event) }}
     >
       view label(tab) { {tab.label} }
     </tabs.Tabs>
-    <tabs.Panel id="notebook" class="leaf" key={@section}>
+    <tabs.Panel
+      id="notebook"
+      class="leaf"
+      key={@section}
+      on.keydown={
+        if event.target_is_self and event.key is "ArrowUp" | "ArrowDown" { keys.keep_arrows(event) }
+      }
+    >
       match @section {
         :family => <FamilyHistory/>
         :directory => <Directory/>

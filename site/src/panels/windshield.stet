@@ -1,4 +1,5 @@
 // The picture, in a frame that can be swiped and zoomed.
+import page
 import ../keys
 import ../lens { Lens }
 import ../night
@@ -7,7 +8,11 @@ import ../journal
 import ../trip
 
 pub view Windshield() {
-  <section id="windshield" class="windshield" on.keydown={keys.keep_arrows(event)}>
+  <section
+    id="windshield"
+    class="windshield"
+    on.keydown={if page.exists(".zoomable-frame:focus") { keys.keep_arrows(event) }}
+  >
     <Lens>
       <Strip
         road={journal.road}
