@@ -63,3 +63,11 @@ test "two tabs add to the same notes" {
   wait(1s)
   expect first.count(css(".route .read")) == 2 and second.count(css(".route .read")) == 2
 }
+
+test "Try it stays beside the field when no name matches" {
+  tab = set_out()
+  stop_at(tab, 3)
+  before = tab.bounding_box("Try it")
+  tab.type("Name on the sign", "xyz")
+  expect tab.bounding_box("Try it") == before
+}
