@@ -71,3 +71,30 @@ test "Try it stays beside the field when no name matches" {
   tab.type("Name on the sign", "xyz")
   expect tab.bounding_box("Try it") == before
 }
+
+test "whatever she types and tries, nothing moves, and nothing hides the verdict" {
+  set_time_limit(120s)
+  tab = set_out()
+  stop_at(tab, 3)
+  (width, height) = each((1280, 800), (360, 740))
+  tab.resize(width, height)
+  fixtures = css(".windshield, .coats button, .rubbing, .sign .primary")
+  before = tab.bounding_boxes(fixtures)
+  for typed in [
+    "e",
+    "xyz",
+    "sunset lodge",
+    "wild rose court",
+    "lodge ".repeat(600),
+    "w".repeat(600),
+  ] {
+    tab.type("Name on the sign", "")
+    tab.paste("Name on the sign", typed)
+    expect tab.bounding_boxes(fixtures) == before
+    tab.press("enter")
+    expect tab.bounding_boxes(fixtures) == before
+
+    // This fails if something else is on top.
+    tab.point_at(css(".wrong"), 20.0, 10.0)
+  }
+}
