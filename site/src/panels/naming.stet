@@ -7,6 +7,9 @@ import ../trip
 
 const most_suggestions = 6
 
+// This is longer than any name, and short enough to quote back to her on one line.
+const most_quoted = 24
+
 pub view Naming() {
   var typed = ""
   live wanted = as_lettered(@typed)
@@ -18,6 +21,7 @@ pub view Naming() {
       aria-label="Name on the sign"
       placeholder="What did it say?"
       autocomplete="off"
+      no_options=""
       text={@typed}
       options={@matches[..min(@matches.size, most_suggestions)]}
       on.input={@typed = value}
@@ -43,6 +47,8 @@ fn objection(attempt: Attempt, remains: [u8?]) -> Text {
   name = attempt.name
   match attempt.verdict {
     :right => ""
+    :unlisted if name.size > most_quoted =>
+      "The county directory has no {name.first_bytes(most_quoted)}…"
     :unlisted => "The county directory has no {name}."
     :wrong_length if name.size > remains.size => "{name} is too long for this sign."
     :wrong_length => "{name} is too short for this sign."
