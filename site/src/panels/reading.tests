@@ -55,3 +55,11 @@ test "a wall of five coats doesn't push the picture up" {
   stop_at(tab, 1)
   expect tab.count(css(".coats button")) == 5 and tab.bounding_box(css(".windshield")) == before
 }
+
+test "a tablet that's held upright shows both ends of the sign" {
+  tab = set_out()
+  tab.resize(1024, 1366)
+  stop_at(tab, 1)
+  (sign, frame) = (tab.bounding_box(css(".studied .ground")), tab.bounding_box(css(".windshield")))
+  expect frame.x <= sign.x and sign.x + sign.width <= frame.x + frame.width
+}
