@@ -63,3 +63,20 @@ test "a tablet that's held upright shows both ends of the sign" {
   (sign, frame) = (tab.bounding_box(css(".studied .ground")), tab.bounding_box(css(".windshield")))
   expect frame.x <= sign.x and sign.x + sign.width <= frame.x + frame.width
 }
+
+test "in a window of any shape, she sees the whole sign" {
+  set_time_limit(120s)
+  width = each(320, 740, 959, 960, 1280, 1920, 3840)
+  tab = set_out()
+  stop_at(tab, 3)
+  tab.click("Oldest coat")
+  for height in [360, 600, 959, 961, 1366, 2160] {
+    tab.resize(width, height)
+    tab.press("z")
+    wait(2s)
+    (sign, frame) =
+      (tab.bounding_box(css(".studied .ground")), tab.bounding_box(css(".windshield")))
+    expect frame.x <= sign.x and sign.x + sign.width <= frame.x + frame.width
+    expect frame.y <= sign.y and sign.y + sign.height <= frame.y + frame.height
+  }
+}
