@@ -28,5 +28,7 @@ pub fn offer(typed: Str) {
 
   // Where the notebook is below the road, turning to it would scroll the wall out of sight.
   chapter = journal.road.chapter_at(trip.place) else return
-  if Window.matches_media("(width >= 60rem)") { notebook.turn_to(chapter) }
+  if Window.matches_media("(width >= 60rem) and (orientation: landscape)") {
+    notebook.turn_to(chapter)
+  }
 }
