@@ -1,5 +1,5 @@
-import test_tabs { css, wait }
-import ../helpers { rubbing, set_out, stop_at }
+import test_tabs { BrowserTab, css, wait }
+import ../helpers { guess, rubbing, set_out, stop_at, verdict }
 
 with test_tabs
 
@@ -79,4 +79,22 @@ test "in a window of any shape, she sees the whole sign" {
     expect frame.x <= sign.x and sign.x + sign.width <= frame.x + frame.width
     expect frame.y <= sign.y and sign.y + sign.height <= frame.y + frame.height
   }
+}
+
+// Zooms in twice over on this point of the picture.
+fn zoom_in_at(tab: BrowserTab, x: F64, y: F64) {
+  for _ in 0..2 {
+    tab.point_at(css(".windshield"), x, y)
+    tab.double_click(css(".windshield"))
+  }
+
+  wait(5s)
+}
+
+test "zooming in on the next wall along reads that wall" {
+  tab = set_out()
+  tab.resize(1920, 900)
+  zoom_in_at(tab, 1440.0, 380.0)
+  guess(tab, "skyview rocks")
+  expect verdict(tab).starts_with("Carla Haddad")
 }
