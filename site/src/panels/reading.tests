@@ -98,3 +98,21 @@ test "zooming in on the next wall along reads that wall" {
   guess(tab, "skyview rocks")
   expect verdict(tab).starts_with("Carla Haddad")
 }
+
+test "wherever she zooms in, the dashboard is about the sign that's nearest the middle" {
+  set_time_limit(120s)
+  tab = set_out()
+  tab.resize(1920, 640)
+  mile = each(1, 5, 10)
+  for x in [20.0, 290.0, 600.0, 1000.0, 1180.0] {
+    tab.click("Mile {mile}")
+    wait(5s)
+    zoom_in_at(tab, x, 210.0)
+    middle = tab.bounding_box(css(".windshield")).width / 2.0
+    offsets = tab.bounding_boxes(css(".wall")).map(box => (box.x + box.width / 2.0 - middle).abs())
+    nearest =
+      offsets.find_where(offset => offsets.all(other => offset <= other)) else panic("no wall")
+    expect tab.count(css("[data-lot='{nearest}'] .studied")) == 1
+    expect tab.attribute(css("[aria-current=location]"), "aria-label") == "Mile {nearest + 1}"
+  }
+}
