@@ -16,11 +16,15 @@ var aim = Zoom()
 live scale = if glide.running { @aim.scale } else { @zoom.scale }
 pub live is_reading = @scale > 1.02 and not night.is_on
 
+// The picture always shows its full height, so the frame's shape says how much width shows.
+fn visible_width() -> F64? {
+  frame = try page.rect(".windshield")
+  layout.height * frame.width / max(frame.height, 1.0)
+}
+
 pub fn zoom_to_sign() {
-  // The picture always shows its full height, so the frame's shape says how much width shows.
-  frame = page.rect(".windshield") else return
-  visible_width = layout.height * frame.width / max(frame.height, 1.0)
-  filling = (visible_width / (layout.sign_width + 56.0)).clamp(1.1, 3.6)
+  width = visible_width() else return
+  filling = (width / (layout.sign_width + 56.0)).clamp(1.1, 3.6)
   glide(Zoom(scale: filling, y: (layout.building_line - layout.sign_middle) / layout.height))
 }
 
@@ -44,6 +48,20 @@ action glide(to: Zoom) {
   }
 
   @zoom = to
+}
+
+// A wide picture shows the neighbors too. If her eye comes to rest on one, she pulls up there.
+task follow_her_eye {
+  run while @is_reading and not glide.running
+  restart on @zoom
+
+  await sleep(300ms)
+  width = visible_width() else return
+  lots_along = ((@zoom.x - 0.5) * width / layout.lot_width).round()
+  lot = (F64(trip.stop) + lots_along).to_int_clamped(0, journal.road.buildings.size - 1)
+  if lot == trip.stop { return }
+  trip.drive_to(lot)
+  zoom_to_sign()
 }
 
 pub view Lens(children: view()) {
