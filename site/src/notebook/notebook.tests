@@ -1,4 +1,4 @@
-import test_tabs { css, wait }
+import test_tabs { BrowserTab, css, wait }
 import ../helpers { read_sign, resume, set_out, stop_at, verdict }
 import ../rules/highway { Highway }
 import ../rules/story
@@ -79,4 +79,17 @@ test "the guide says what each roof was built for" {
   tab.click("Roofs")
   expect tab.count(css(".roofs li")) == 10
   expect tab.texts(css(".roofs li")).has("Windmill Built as a bakery")
+}
+
+fn is_open_in_sight(tab: BrowserTab) -> Bool {
+  (leaf, open) = (tab.bounding_box(css(".leaf")), tab.bounding_box(css(".directory .current")))
+  leaf.y <= open.y and open.y + open.height <= leaf.y + leaf.height
+}
+
+test "a directory that she has leafed through still falls open at the wall's trade" {
+  tab = set_out()
+  tab.click("Directory")
+  tab.scroll_by(css(".leaf"), 0.0, 1200.0)
+  stop_at(tab, 3)
+  expect is_open_in_sight(tab)
 }
