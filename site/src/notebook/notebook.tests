@@ -93,3 +93,17 @@ test "a directory that she has leafed through still falls open at the wall's tra
   stop_at(tab, 3)
   expect is_open_in_sight(tab)
 }
+
+// The two older coats at mile 3 are both motels'.
+test "at each new sign, its trade's names are in sight, wherever she had scrolled to" {
+  set_time_limit(60s)
+  distance = each(300.0, 5000.0)
+  tab = set_out()
+  tab.click("Directory")
+  for key in ["z", "down", "up", "right", "right", "z", "down", "down", "escape", "z"] {
+    tab.scroll_by(css(".leaf"), 0.0, distance)
+    tab.press(key)
+    wait(1s)
+    if key is not "right" | "escape" { expect is_open_in_sight(tab) }
+  }
+}
