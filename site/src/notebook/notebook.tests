@@ -100,6 +100,7 @@ test "at each new sign, its trade's names are in sight, wherever she had scrolle
   distance = each(300.0, 5000.0)
   tab = set_out()
   tab.click("Directory")
+  tab.focus("Dashboard")
   for key in ["z", "down", "up", "right", "right", "z", "down", "down", "escape", "z"] {
     tab.scroll_by(css(".leaf"), 0.0, distance)
     tab.press(key)

@@ -16,6 +16,15 @@ pub view Directory() {
     .filter(place => journal.has_read(place))
     .map(place => journal.road.layer(place).stay.business)
 
+  // That trade is listed first. Where the notebook is below the road, its page doesn't scroll.
+  task fall_open {
+    run while lens.is_reading
+    restart on trip.place, @open_at
+
+    await next_draw()
+    Window.scroll("notebook-panel", 0, 0)
+  }
+
   <div class="directory">
     <h2>"County business directory"</h2>
     <p>"Every name licensed from 1930 to 1989. At a wall, press one to try it."</p>
