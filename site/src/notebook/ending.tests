@@ -53,3 +53,12 @@ test "another tab can't take her to an ending that she hasn't earned" with test_
   take_highway(set_out(), "2")
   expect tab.count(css("dialog")) == 0 and tab.is_visible("Whose motel was it?")
 }
+
+test "on a phone held sideways, the ending opens at its first words" with test_tabs {
+  road = Highway(1)
+  tab = resume(road, Chapter.all.map(chapter => road.place_of(chapter)))
+  tab.resize(740, 360)
+  tab.click("Knock on the door")
+  wait(1s)
+  expect tab.bounding_boxes(css("dialog .told"))[0].y >= tab.bounding_box(css("dialog")).y
+}
