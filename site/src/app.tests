@@ -128,3 +128,18 @@ test "every building is boarded up, except where the family still lives" with te
   lots = List.filled_by(10, lot => lot)
   expect lots.filter(lot => tab.count(css("[data-lot='{lot}'] .boards")) == 0) == [1]
 }
+
+test "every dialog opens at its top, however short the window" with test_tabs {
+  set_time_limit(120s)
+  road = Highway(1)
+  tab = resume(road, road.places())
+  (width, height) = each((320, 480), (740, 360))
+  tab.resize(width, height)
+  for opener in ["Knock on the door", "Another highway", "?"] {
+    if opener == "?" { tab.press(opener) } else { tab.click(opener) }
+    wait(1s)
+    expect tab.bounding_boxes(css("dialog > *"))[0].y >= tab.bounding_box(css("dialog")).y
+    tab.press("escape")
+    expect tab.count(css("dialog")) == 0
+  }
+}
