@@ -62,7 +62,7 @@ pub view Help() {
   if not @shows_help { return }
 
   <Dialog aria-label="Keys" on.close={@shows_help = false}>
-    <h2>"Keys"</h2>
+    <h2 tabindex="-1" autofocus>"Keys"</h2>
     <shortcuts.Sheet commands={commands}/>
     <footer><button on.click={@shows_help = false}>"Close"</button></footer>
   </Dialog>

@@ -8,5 +8,5 @@ button { font-family: var(--font-sans) }
 .told:nth-of-type(2) { padding: 0.7rem 1rem; background: #fffdf5; box-shadow: 0 1px 4px #4a301844; color: #33456b; font-style: italic }
 
 .last-door { background: #f5ecd7; color: #2a211d }
-.visit { font-size: 1.08rem }
+.visit { font-size: 1.08rem; outline: none }
 footer { display: flex; justify-content: end; gap: 0.5rem; margin-top: 0.5rem }

@@ -49,7 +49,7 @@ pub view LastDoor() {
   if not @is_at_the_door or not journal.notebook.has_knocked { return }
 
   <Dialog class="light last-door" aria-label="The last door" on.close={@is_at_the_door = false}>
-    <div class="visit">
+    <div class="visit" tabindex="-1" autofocus>
       <MotelKey road={journal.road}/>
       <Epilogue/>
       <footer>
