@@ -62,3 +62,13 @@ test "on a phone held sideways, the ending opens at its first words" with test_t
   wait(1s)
   expect tab.bounding_boxes(css("dialog .told"))[0].y >= tab.bounding_box(css("dialog")).y
 }
+
+test "a door that another tab took her from doesn't open by itself later" with test_tabs {
+  set_time_limit(60s)
+  road = Highway(1)
+  tab = resume(road, Chapter.all.map(chapter => road.place_of(chapter)))
+  tab.click("Knock on the door")
+  take_highway(set_out(), "2")
+  take_highway(tab, "1")
+  expect tab.count(css("dialog")) == 0
+}
