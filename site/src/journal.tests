@@ -1,5 +1,7 @@
 import test_tabs { BrowserTab, css }
-import ./helpers { read_sign, set_out, take_highway }
+import ./helpers { read_sign, resume, set_out, take_highway }
+import ./rules/highway { Highway }
+import ./rules/people { Chapter }
 
 with test_tabs
 
@@ -47,4 +49,37 @@ test "reading a sign on one highway leaves her notes on the others as they were"
   take_highway(tab, "999")
   tab.reload()
   check_old_notes(tab)
+}
+
+type Midway = guessing_wrong | at_the_door
+type Elsewhere = reads_that_sign | leaves_and_returns | goes_to_a_finished_highway
+
+test "once another tab has overtaken a guess or a visit, nothing of it is left" {
+  set_time_limit(120s)
+  highway = Highway(54)
+  family = Chapter.all.map(chapter => highway.place_of(chapter))
+  (midway, elsewhere) = each(
+    (Midway.guessing_wrong, Elsewhere.reads_that_sign),
+    (Midway.guessing_wrong, Elsewhere.goes_to_a_finished_highway),
+    (Midway.at_the_door, Elsewhere.leaves_and_returns),
+    (Midway.at_the_door, Elsewhere.goes_to_a_finished_highway),
+  )
+  tab = resume(highway, family)
+  match midway {
+    :guessing_wrong => read_sign(tab, 3, "Top coat", "sage market")
+    :at_the_door => tab.click("Knock on the door")
+  }
+
+  leftovers = css("dialog, .clash, .wrong")
+  expect tab.count(leftovers) > 0
+  match elsewhere {
+    :reads_that_sign => read_sign(set_out(), 3, "Top coat", "vega curios")
+    :leaves_and_returns => {
+      other = set_out()
+      for number in ["7", "54"] { take_highway(other, number) }
+    }
+    :goes_to_a_finished_highway => tab.store(:local, "glovebox", first_release)
+  }
+
+  expect tab.count(leftovers) == 0
 }
