@@ -10,8 +10,10 @@ pub data Attempt { route: Int, place: Place, name: Text, verdict: Verdict }
 
 var latest: Attempt? = none
 
-// A verdict is only shown beside the sign that it was about.
-pub live attempt = if @latest?.place == trip.place and @latest?.route == journal.road.number {
+// A verdict is only shown beside the sign that it was about, and until that's been read.
+pub live attempt = if @latest?.place == trip.place
+    and @latest?.route == journal.road.number
+    and not journal.has_read(trip.place) {
   @latest
 } else {
   none

@@ -9,6 +9,13 @@ import ./key { MotelKey }
 
 var is_at_the_door = false
 
+// Another tab can take her to a different highway, which ends the visit.
+task leave_with_the_road {
+  restart on journal.road.number
+
+  @is_at_the_door = false
+}
+
 pub fn is_due() -> Bool {
   journal.notebook.is_complete(journal.road) and not journal.notebook.has_knocked
 }
