@@ -98,3 +98,10 @@ test "whatever she types and tries, nothing moves, and nothing hides the verdict
     tab.point_at(css(".wrong"), 20.0, 10.0)
   }
 }
+
+test "the right name is taken, whichever kind of space is in it" {
+  tab = set_out()
+  stop_at(tab, 3)
+  guess(tab, each("vega\u{a0}curios", "vega\u{3000}curios\u{a0}"))
+  expect verdict(tab).starts_with("Wanda Fong")
+}
