@@ -1,5 +1,6 @@
 // The county's business directory, which has every name that a sign could bear, and many more.
 import random { Rng }
+import unicode
 import ./trades { Trade }
 
 pub data Business { name: Text, trade: Trade }
@@ -47,4 +48,4 @@ pub fn compile(edit rng: Rng) -> List<Business> {
 }
 
 // What someone typed, as a sign painter would have lettered it.
-pub fn as_lettered(typed: Str) -> Text { typed.upper_ascii().words().list().join(" ") }
+pub fn as_lettered(typed: Str) -> Text { unicode.words(typed.upper_ascii()).join(" ") }
