@@ -150,3 +150,10 @@ fn between(text: Str, before: Str, after: Str) -> Str {
   (_, some(rest)) = text.cut_text(before) else panic("{text} doesn't say {before}")
   rest.cut_text(after).0
 }
+
+test "on Highway 98, the clipping doesn't send her to a stranger's wall" {
+  road = Highway(98)
+  notes = notes_on(road, [:motel])
+  expect follow(road, notes, :aftermath, describe(road, notes, :aftermath))
+    == [road.place_of(:aftermath)]
+}
