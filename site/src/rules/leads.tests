@@ -56,12 +56,6 @@ test "on every highway, each lead is true of its place" {
   }
 }
 
-// On these the clipping is true of two walls, since the business that it names had moved, and the
-// same trade followed it at both.
-const with_two_walls = [
-  98, 115, 117, 278, 332, 455, 545, 562, 585, 696, 714, 756, 806, 861, 869, 878, 911,
-]
-
 test "on every highway, whoever does as a lead says comes to the family's sign" {
   set_time_limit(120s)
   chapter = each(Chapter.all)
@@ -73,8 +67,7 @@ test "on every highway, whoever does as a lead says comes to the family's sign" 
       lead = describe(road, notes, chapter)
       signs = follow(road, notes, chapter, lead)
       expect signs.has(road.place_of(chapter))
-      walls = if chapter == :aftermath and with_two_walls.has(number) { 2 } else { 1 }
-      expect Set.of(signs.map(sign => sign.lot)).size == walls
+      expect Set.of(signs.map(sign => sign.lot)).size == 1
       if person_in(lead, chapter) is some(person) {
         expect stay_in(road, chapter).owner == "{person} {road.family.surname}"
       }
@@ -109,6 +102,8 @@ fn follow(road: Highway, notes: Notes, chapter: Chapter, lead: Str) -> List<Plac
         and sign.depth > 0
         and road.buildings[sign.lot].layers[sign.depth - 1].stay.business.name
           == between(lead, " over that of ", ".").upper_ascii()
+        and (not lead.contains(" put up as ")
+          or built_as == trade_called(between(lead, " put up as ", ".")))
       :homecoming => business.trade == trade_called(between(lead, " who has ", " in a building"))
         and built_as == trade_called(between(lead, " put up as ", "."))
         and road.layer(sign).stay.last == 1989
