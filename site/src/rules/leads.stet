@@ -46,6 +46,7 @@ pub fn describe(road: Highway, notes: Notes, chapter: Chapter) -> Text {
       + "name will be in the oldest coat of paint."
     :aftermath => "A clipping says that {family.daughter} {family.surname} opened {trade}, and "
       + "painted its name straight over that of {name_beneath(road, place)}."
+      + if has_double(road, place) { " The building was put up as {built_as}." } else { "" }
     :homecoming => "A Christmas card mentions {family.grandchild}, who has {trade} in a building "
       + "that was put up as {built_as}."
   }
@@ -61,4 +62,14 @@ fn bearing(road: Highway, place: Place, landmark: Chapter) -> Text {
 
 fn name_beneath(road: Highway, place: Place) -> Text {
   in_title_case(road.layer(Place { ..place, depth: place.depth - 1 }).stay.business.name)
+}
+
+// Whether the same trade painted over the same name on another wall, as it can once that has moved.
+fn has_double(road: Highway, place: Place) -> Bool {
+  road.places().any(
+    other => other.lot != place.lot
+      and other.depth > 0
+      and road.layer(other).stay.business.trade == road.layer(place).stay.business.trade
+      and name_beneath(road, other) == name_beneath(road, place)
+  )
 }
