@@ -26,6 +26,11 @@ pub type Highway {
   claim @family_places.size == Chapter.all.size and is_unbroken(@buildings, @family_places)
 
 pub fn Highway.new(number: RouteNumber) -> Highway {
+  // Saved notes rely on every draw, and a new version of Stet may make these differently.
+  claim never uses Rng.between
+  claim never uses Rng.chance
+  claim never uses Rng.choice
+
   var rng = random.stream(number, 0)
   listed = directory.compile(edit rng)
   family = Family(edit rng)
