@@ -1,5 +1,6 @@
 // The family who kept the motel, and the neighbors who came and went.
 import random { Rng }
+import ./draws
 import ./trades { Trade }
 
 // The family's history always has these six parts, though its trades, years and places vary.
@@ -33,7 +34,7 @@ pub fn Family.new(edit rng: Rng) -> Family {
     daughter: pick(edit rng, "June,Dolores,Ruth,Maxine,Nadine,Lorna"),
     grandchild: pick(edit rng, "Tess,Carla,Robin,Dana,Joanie,Nell"),
     hometown: pick(edit rng, hometowns),
-    room: rng.between(2, 12),
+    room: draws.between(edit rng, 2, 12),
   }
 }
 

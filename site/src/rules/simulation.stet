@@ -2,6 +2,7 @@
 import random { Rng }
 import ./building { Building, Ending, Year, first_year, last_year }
 import ./directory { Business }
+import ./draws
 import ./people { Chapter, Family }
 import ./times { Era, era_of }
 import ./trades { Trade }
@@ -101,7 +102,7 @@ pub fn run(take rng: Rng, listed: [Business], family: Family) -> History {
   history = History {
     buildings: roofs.map(trade => Building(trade)),
     family_places: [],
-    bypass_year: rng.between(1965, 1969),
+    bypass_year: draws.between(edit rng, 1965, 1969),
   }
 
   var simulation = Simulation { rng, family, unused: listed, history }
@@ -120,7 +121,7 @@ fn Simulation.plan_family(edit self) {
   var earlier_trades = List<Trade>()
   for chapter in Chapter.all {
     trades = people.trades_for(chapter).filter(trade => not earlier_trades.has(trade))
-    business = if @rng.choice(trades) is some(trade) {
+    business = if draws.choice(edit @rng, trades) is some(trade) {
       @take_name(trade)
     } else {
       @family_plans[@family_plans.size - 1].business
@@ -135,11 +136,11 @@ fn Simulation.plan_family(edit self) {
 fn Simulation.opening_year(edit self, chapter: Chapter) -> Year {
   match chapter {
     :arrival => first_year
-    :kitchen => @rng.between(1937, 1940)
-    :expansion => @rng.between(1945, 1947)
-    :motel => @rng.between(1951, 1954)
-    :aftermath => @history.bypass_year + @rng.between(2, 4)
-    :homecoming => @rng.between(1979, 1983)
+    :kitchen => draws.between(edit @rng, 1937, 1940)
+    :expansion => draws.between(edit @rng, 1945, 1947)
+    :motel => draws.between(edit @rng, 1951, 1954)
+    :aftermath => @history.bypass_year + draws.between(edit @rng, 2, 4)
+    :homecoming => draws.between(edit @rng, 1979, 1983)
   }
 }
 
@@ -229,14 +230,14 @@ fn Simulation.test_tenant(edit self, lot: Size, year: Year, era: Era) {
   stay = copy @history.buildings[lot].layers[depth].stay
   if year - stay.first < shortest_stay { return }
 
-  if @rng.chance(era.failing) {
+  if draws.chance(edit @rng, era.failing) {
     @history.buildings[lot].close(year - 1, :failed)
-  } else if @rng.chance(chance_of_moving) {
+  } else if draws.chance(edit @rng, chance_of_moving) {
     choices = @lots_where(
       building => is_for_rent(building, year)
         and building.layers.all(layer => layer.stay.business != stay.business)
     )
-    to = @rng.choice(choices) else return
+    to = draws.choice(edit @rng, choices) else return
     @history.buildings[lot].close(year - 1, :moved(to))
     @history.buildings[to].open(stay.business, stay.owner, year)
   }
@@ -255,12 +256,14 @@ fn Simulation.seek_tenant(edit self, lot: Size, year: Year, era: Era) {
 
 fn Simulation.newcomer(edit self, lot: Size, year: Year, era: Era) -> Business? {
   if @builders.get(lot) is some(plan) and plan.year == year { return plan.business }
-  if not is_for_rent(@history.buildings[lot], year) or not @rng.chance(era.opening) { return none }
+  if not is_for_rent(@history.buildings[lot], year) or not draws.chance(edit @rng, era.opening) {
+    return none
+  }
 
   trades = Trade.all.filter(
     trade => trade.since <= year and @unused.any(business => business.trade == trade)
   )
-  @take_name(try @rng.choice(trades))
+  @take_name(try draws.choice(edit @rng, trades))
 }
 
 fn is_for_rent(building: Building, year: Year) -> Bool {
@@ -277,7 +280,7 @@ fn Simulation.lots_where(self, is_wanted: fn(Building) -> Bool) -> List<Size> {
 }
 
 fn Simulation.take_name(edit self, trade: Trade) -> Business {
-  business = @rng.choice(@unused.filter(other => other.trade == trade))
+  business = draws.choice(edit @rng, @unused.filter(other => other.trade == trade))
     else panic("the directory has names to spare")
   @unused.retain(other => other != business)
   business
