@@ -51,10 +51,10 @@ doesn't panic, is only tested.
    is chosen in any other year (`lit_sign`). Its letters are just the surviving ones until you've
    read it (`known_letters`).
 
-The compiler also checks that only the journal's three changes can save anything, and that only
-`guessing.offer` asks it to write a name (app.stet). That `offer` asks just for the names that were
-judged right, and that those changes do their own jobs and no more, are only tested. No claim covers
-what's drawn.
+The compiler also checks that only the journal's three changes can save anything (app.stet), and
+that it can only be asked to write a name that was judged right (`Confirmed`). That the name judged
+is the one that she typed, and that those changes do their own jobs and no more, are only tested. No
+claim covers what's drawn.
 
 Checked as it runs: that a sign which the page asks about exists, and that a save can be read. One
 that can't is set aside, and she starts afresh.

@@ -2,7 +2,7 @@
 import ./journal
 import ./notebook/notebook
 import ./rules/directory { as_lettered }
-import ./rules/notes { Verdict, judge }
+import ./rules/notes { Verdict, confirm, judge }
 import ./rules/simulation { Place }
 import ./trip
 
@@ -25,8 +25,8 @@ pub fn offer(typed: Str) {
 
   verdict = judge(journal.road, trip.place, name)
   @latest = Attempt { route: journal.road.number, place: trip.place, name, verdict }
-  if verdict != :right { return }
-  journal.write(trip.place, name)
+  sign = confirm(journal.road, trip.place, name) else return
+  journal.write(sign)
 
   // Where the notebook is below the road, turning to it would scroll the wall out of sight.
   chapter = journal.road.chapter_at(trip.place) else return

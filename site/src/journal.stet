@@ -2,7 +2,7 @@
 import json { Json }
 import storage
 import ./rules/highway { Highway, RouteNumber }
-import ./rules/notes { Notes }
+import ./rules/notes { Confirmed, Notes }
 import ./rules/simulation { Place }
 
 data Glovebox { route: RouteNumber = 54, notebooks: Map<Int, Notes> = Map() }
@@ -16,9 +16,10 @@ pub live notebook = @glovebox.value.notebooks.get(@route) else Notes {}
 
 pub fn has_read(place: Place) -> Bool { @notebook.has_read(@road, place) }
 
-pub fn write(place: Place, name: Str) {
-  number = copy @route
-  @glovebox.change(it => it.notebooks.get_or_insert(number, Notes {}).write(place, name))
+pub fn write(sign: Confirmed) {
+  @glovebox.change(
+    it => it.notebooks.get_or_insert(sign.route, Notes {}).write(sign.place, sign.name)
+  )
 }
 
 pub fn note_the_visit() {

@@ -41,6 +41,23 @@ pub fn judge(road: Highway, place: Place, name: Str) -> Verdict {
   if first_clash(remains, name) is some(at) { :clash(at) } else { :right }
 }
 
+// Only `confirm` makes one, so whatever takes one can't be given a name that wasn't judged right.
+pub check Confirmed { pub route: Int, pub place: Place, pub name: Text }
+
+pub fn confirm(road: Highway, place: Place, name: Str) -> Confirmed? {
+  require road.has(place)
+  claim (result is not none) == (judge(road, place, name) == :right)
+  claim if result is some(it) {
+    it.route == road.number and it.place == place and it.name == name
+  }
+
+  if judge(road, place, name) == :right {
+    Confirmed { route: road.number, place, name }
+  } else {
+    none
+  }
+}
+
 pub fn Notes.has_read(self, road: Highway, place: Place) -> Bool {
   require road.has(place)
   spec sign = road.buildings[place.lot].layers[place.depth].stay.business
