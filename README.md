@@ -10,11 +10,23 @@ walls, follow one family from 1930 to 1989, and relight the strip as it was.
 
 It's written in Stet, whose pages are experimental. It has only been tried in Chromium.
 
+## Open questions
+
+The brief doesn't settle these.
+
+- **Should each tab keep its own highway?** They share one, so taking another in one tab moves them
+  all, and drops a half-typed guess. Notes aren't lost by it.
+- **Should a damaged save keep what it can?** One bad entry sets aside the notes on every highway,
+  and she isn't told. The text is kept under `glovebox.unread`. The page never writes such an entry.
+- **Should notes outlast a crash?** A browser that's killed can lose the last minute's. Stet's
+  `:unsent` area would keep them, but the notes that people have now would need moving there.
+
 ## How to play
 
 - **Drive** with West and East, the map under the picture, a swipe or the arrow keys.
-- **Stop and look** at a wall, and choose a coat of paint. A pair of bolt holes marks each lost
-  letter, and an emblem gives the trade. Type the name, or press it in the notebook's directory.
+- **Stop and look** at a wall, or zoom in on any that's in sight, and choose a coat of paint. A pair
+  of bolt holes marks each lost letter, and an emblem gives the trade. Type the name, or press it in
+  the notebook's directory.
 - **Follow the leads** in the notebook. Each of the family's six places adds a chapter, and points
   to the next. A roof tells you what a building was first put up for.
 - **Relight** any year in which you've placed the family. A sign that you haven't read lights only
@@ -68,7 +80,7 @@ that can't is set aside, and she starts afresh.
 - Each roof matches the building's first business, and a business that moves reopens the next year.
 - The family's six signs are in their names, and in six different buildings.
 - Each lead, followed by its words alone, fits the family's sign and names whoever kept it. It fits
-  no other building, except that on 17 highways the clipping is true of a second wall as well.
+  no other building, though it may fit another coat on the same wall.
 - The years and businesses that the story names agree with the road, and the register's entry is
   from a year when the motel was open and the interstate wasn't.
 
@@ -79,8 +91,9 @@ These run as native code. `stet test --js site/src/rules` runs them as the page'
 Mostly on Highways 54 and 999: that each roof, coat and letter is drawn in its place, the notebook
 shows the right names, years and leads, each of the sixty nights lights the right signs, and the
 whole trail can be followed to its end but not cut short. Notes that the first release saved still
-count. The tests also cover wrong guesses, interrupted drives and zooms, the keys, two tabs, damaged
-saves and a phone's screen. How the drawings look was only checked by eye.
+count. The tests also cover wrong guesses, interrupted drives and zooms, the arrow keys from each
+control, two tabs, damaged saves, and that a whole sign shows in windows from 320 to 3840 pixels
+wide. How the drawings look was only checked by eye.
 
 ## The code
 
@@ -92,9 +105,9 @@ saves and a phone's screen. How the drawings look was only checked by eye.
 | journal, trip, lens, night, guessing | The page's state. |
 
 Saved notes name a sign by its place and its name. So a change to the simulation, or to the order of
-its random draws, makes new highways on which old notes count for nothing. So could a new version of
-Stet, which doesn't promise that `between`, `chance` and `choice` will draw as they do now. If the
-fingerprints in rules/highway.tests stop matching, mend the code and leave them as they are.
+its random draws, makes new highways on which old notes count for nothing. Use only the draws that Stet
+promises to keep between versions, as rules/draws.stet does. If the fingerprints in
+rules/highway.tests stop matching, mend the code and leave them as they are.
 
 Of Stet's parts, it uses the look, zoomable, tabs, dialog, combobox, shortcuts and icons. It leaves
 extra/data_table, since the directory is a page of names to press, with no columns to sort, and
