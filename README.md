@@ -91,9 +91,9 @@ These run as native code. `stet test --js site/src/rules` runs them as the page'
 Mostly on Highways 54 and 999: that each roof, coat and letter is drawn in its place, the notebook
 shows the right names, years and leads, each of the sixty nights lights the right signs, and the
 whole trail can be followed to its end but not cut short. Notes that the first release saved still
-count. The tests also cover wrong guesses, interrupted drives and zooms, the arrow keys from each
-control, two tabs, damaged saves, and that a whole sign shows in windows from 320 to 3840 pixels
-wide. How the drawings look was only checked by eye.
+count. The tests also cover wrong guesses, interrupted drives and zooms, the keys as the focus moves
+round the page, two tabs, damaged saves, and that a whole sign shows in windows of 42 shapes.
+How the drawings look was only checked by eye.
 
 ## The code
 
