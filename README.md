@@ -10,17 +10,6 @@ walls, follow one family from 1930 to 1989, and relight the strip as it was.
 
 It's written in Stet, whose pages are experimental. It has only been tried in Chromium.
 
-## Open questions
-
-The brief doesn't settle these.
-
-- **Should each tab keep its own highway?** They share one, so taking another in one tab moves them
-  all, and drops a half-typed guess. Notes aren't lost by it.
-- **Should a damaged save keep what it can?** One bad entry sets aside the notes on every highway,
-  and she isn't told. The text is kept under `glovebox.unread`. The page never writes such an entry.
-- **Should notes outlast a crash?** A browser that's killed can lose the last minute's. Stet's
-  `:unsent` area would keep them, but the notes that people have now would need moving there.
-
 ## How to play
 
 - **Drive** with West and East, the map under the picture, a swipe or the arrow keys.
@@ -29,10 +18,45 @@ The brief doesn't settle these.
   the notebook's directory.
 - **Follow the leads** in the notebook. Each of the family's six places adds a chapter, and points
   to the next. A roof tells you what a building was first put up for.
-- **Relight** any year in which you've placed the family. A sign that you haven't read lights only
-  its surviving letters.
+- **The chart** has a bar for each sign that you've read. Choose one for its record, or to go back to
+  its coat of paint.
+- **The shoebox** has undated photographs. Clip one to the chart, find its three roofs, and read
+  those walls until your notes leave just one year.
+- **Relight** any year in which you've placed the family, or whose photograph you've dated. A sign
+  that you haven't read lights only its surviving letters.
 - **Another highway** takes a number from 1 to 999. Each always gives the same road and family, and
   your notes on each are kept in the browser. Press `?` for the keys.
+
+## The photographs
+
+A photograph shows three neighboring buildings in one year, all standing and at least one open: their
+roofs, and each one's emblem or boarded front. No other year looks the same at those miles. The box
+has one for each year that has such a view: the one with fewest empty buildings, then the
+westernmost. Until it's dated, nothing states its miles or year, and the box isn't in order of years.
+
+A year is judged by her notes alone. On the photograph's three walls:
+
+- A read sign rules out its own years, if that building is shown empty or with another emblem.
+- A read oldest coat rules out every year before its first.
+- Once she has read all of a wall's coats that bear the emblem shown there, every year outside those
+  coats' is ruled out.
+
+A year that's ruled out is refused, with a true reason that names a sign she has read. If others
+remain too, she's told how many, in the same words whether or not hers is right. If it's the only one
+left, the photograph is dated. Anything but a whole year from 1930 to 1989 is refused as such.
+
+A dated photograph is marked on the chart, and recovers its one year. It reads no sign, gives no
+chapter or lead, and doesn't count toward the last door. On its night, nothing names or points to a
+place of the family's that she hasn't read. A saved date that doesn't match its photograph counts for
+nothing. Neither the chart nor a verdict gives the name, owner or years of an unread sign.
+
+## Limits
+
+- **Tabs share one highway.** Taking another in one tab moves them all, and drops a half-typed guess.
+  Notes aren't lost by it.
+- **A damaged save is set aside whole.** One bad entry sets aside the notes on every highway, and she
+  isn't told. The text is kept under `glovebox.unread`. The page never writes such an entry.
+- **A crash may lose the last minute** of her notes.
 
 ## The rules that it keeps
 
