@@ -17,6 +17,9 @@ pub fn Stay.covers(self, year: Int) -> Bool { @first <= year <= @last }
 
 pub data Layer { stay: Stay, remains: Remains }
 
+// What a camera sees of a building, apart from its roof.
+pub type Front = unbuilt | empty | emblem(Trade)
+
 // The layers are listed from the bare wall outward.
 pub type Building { pub readonly built_as: Trade, pub readonly layers: List<Layer> }
   // Each business had gone before any that's painted over it arrived.
@@ -48,6 +51,18 @@ pub fn Building.layer_in(self, year: Int) -> Size? {
   }
 
   @layers.find_where(layer => layer.stay.covers(year))
+}
+
+pub fn Building.front_in(self, year: Int) -> Front {
+  claim (result == :unbuilt) == every layer in @layers { year < layer.stay.first }
+  claim every trade: Trade {
+    (result == :emblem(trade)) == any layer in @layers {
+      layer.stay.first <= year <= layer.stay.last and layer.stay.business.trade == trade
+    }
+  }
+
+  if @layer_in(year) is some(depth) { return :emblem(@layers[depth].stay.business.trade) }
+  if @is_standing(year) { :empty } else { :unbuilt }
 }
 
 // Paints a business's name over the others. It stays for good, unless it's closed.

@@ -3,6 +3,7 @@ import random { Rng }
 import ./building { Building, Layer, Year, first_year, last_year }
 import ./directory { Business }
 import ./people { Chapter, Family }
+import ./photographs { Photograph, qualifies }
 import ./simulation { Place, is_unbroken }
 import ./weathering { singles_out }
 
@@ -14,6 +15,7 @@ pub type Highway {
   pub readonly directory: List<Business>,
   pub readonly buildings: List<Building>,
   pub readonly bypass_year: Year,
+  pub readonly shoebox: List<Photograph>,
   family_places: List<Place>,
 }
   // Every sign on the road fits its own name, and no other in the directory.
@@ -24,6 +26,8 @@ pub type Highway {
   }
   // The family has a sign for each chapter, and their years follow on from 1930 to 1989.
   claim @family_places.size == Chapter.all.size and is_unbroken(@buildings, @family_places)
+  // Each photograph is of a view that no other year shows.
+  claim every photograph in @shoebox { qualifies(@buildings, photograph) }
 
 pub fn Highway.new(number: RouteNumber) -> Highway {
   // Saved notes rely on every draw, and a new version of Stet may make these differently.
@@ -47,12 +51,15 @@ pub fn Highway.new(number: RouteNumber) -> Highway {
     buildings.push(worn)
   }
 
+  var box_rng = random.stream(number, 2)
+  shoebox = photographs.fill_box(buildings, edit box_rng)
   Highway {
     number,
     family,
     directory: listed,
     buildings,
     bypass_year: history.bypass_year,
+    shoebox,
     family_places: history.family_places,
   }
 }
