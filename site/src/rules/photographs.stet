@@ -9,6 +9,12 @@ pub data Photograph { lot: Size, year: Year }
 
 pub fn Photograph.middle(self) -> Size { @lot + 1 }
 
+pub table position(from_left: Int) -> Str {
+  0    => "on the left"
+  1    => "in the middle"
+  else => "on the right"
+}
+
 // All three buildings are standing, at least one is open, and no other year looks the same there.
 pub spec fn qualifies(buildings: [Building], photograph: Photograph) -> Bool {
   (west, year) = (photograph.lot, photograph.year)
