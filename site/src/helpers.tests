@@ -11,16 +11,22 @@ pub fn set_out() -> BrowserTab {
   tab
 }
 
-// Starts on this highway, with these signs already read.
-pub fn resume(road: Highway, signs: [Place]) -> BrowserTab {
+// Starts on this highway, with these signs already read, and the photographs of these years dated.
+pub fn resume(road: Highway, signs: [Place], dated: [Int] = []) -> BrowserTab {
   var notes = Notes {}
   for sign in signs { notes.write(sign, road.layer(sign).stay.business.name) }
+  for year in dated { notes.date(index_of(road, year), year) }
 
   tab = set_out()
   saved = "\{\"route\":{road.number},\"notebooks\":[[{road.number},{json.encode(notes)}]]\}"
   tab.store(:local, "glovebox", saved)
   tab.reload()
   tab
+}
+
+// Where the photograph of this year is in the box.
+pub fn index_of(road: Highway, year: Int) -> Size {
+  road.shoebox.find_where(it => it.year == year) else panic("no photograph of {year}")
 }
 
 pub fn stop_at(tab: BrowserTab, mile: Int) {

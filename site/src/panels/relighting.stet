@@ -6,6 +6,7 @@ import ../lens
 import ../night
 import ../rules/building { Stay, Year, first_year, last_year }
 import ../rules/people { Chapter }
+import ../rules/photographs { Photograph }
 import ../rules/records { in_title_case }
 import ../rules/story
 import ../rules/times { era_of }
@@ -18,10 +19,24 @@ pub fn relight_stay(stay: Stay) {
   night.relight(heyday(stay))
 }
 
-// Lights the heyday of the family's place that she's at, or else of the latest that she has found.
+pub fn relight_photograph(photograph: Photograph) {
+  trip.drive_to(photograph.middle())
+  lens.pull_back()
+  night.relight(photograph.year)
+}
+
+// Lights the heyday of the family's place that she's at, or the year of a photograph taken there.
+// Failing those, it's the latest place that she has found, or else her latest photograph.
 pub fn relight_strip() {
   found = journal.notebook.found_chapters(journal.road)
   here = found.first_where(chapter => journal.road.place_of(chapter).lot == trip.stop)
+  dated = journal.notebook.dated_photographs(journal.road).sorted_by(it => it.year)
+  taken_here = dated.last_where(it => it.middle() == trip.stop)
+  if here is none and (taken_here is not none or found.is_empty()) {
+    relight_photograph((taken_here else dated.last()) else return)
+    return
+  }
+
   chapter = (here else found.last()) else return
   trip.drive_to(journal.road.place_of(chapter).lot)
   relight_stay(story.stay_in(journal.road, chapter))
@@ -73,7 +88,9 @@ view Caption(year: Year) {
   <div class="caption">
     <p>"{era.label} · {era.cars_a_day.with_commas()} cars a day · {open} open"</p>
     <p class="here">"Mile {trip.stop + 1}: {whats_here(year)}"</p>
-    if road.place_of(chapter).lot != trip.stop {
+
+    // A photograph can light a year in which she hasn't found the family.
+    if journal.notebook.has_found(road, chapter) and road.place_of(chapter).lot != trip.stop {
       <button class="link" on.click={trip.drive_to(road.place_of(chapter).lot)}>
         "Drive to the family's {story.name_in(road, chapter)}"
       </button>

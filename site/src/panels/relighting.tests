@@ -1,6 +1,7 @@
 import test_tabs { BrowserTab, css, wait }
 import ../helpers { are_just, read_sign, resume, set_out }
 import ../rules/highway { Highway }
+import ../rules/simulation { Place }
 
 with test_tabs
 
@@ -157,4 +158,58 @@ test "relighting starts at the family's place that she's at, and playing skips a
   tab.click("Play")
   wait(1s)
   expect year(tab) == "1969" and tab.is_visible("Drive to the family's Blue Moon Freeze")
+}
+
+// Mile 6 was the family's bakery then. She has read the signs on either side of it.
+test "a photograph's night is lit before she has found the family, and doesn't give them away" {
+  set_time_limit(60s)
+  tab = resume(Highway(54), [Place { lot: 4, depth: 0 }, Place { lot: 6, depth: 1 }], dated: [1939])
+  expect tab.texts(css(".progress p span")) == ["2 of 34 signs read", "1 of 60 years recovered"]
+  expect tab.count(css(".band .recovered")) == 1 and tab.count(css(".lead")) == 1
+  tab.click("Relight the strip")
+  expect year(tab) == "1939" and tab.is_visible("Mile 6: a bakery whose sign you haven't read")
+  expect [neon(tab, 4, 13), neon(tab, 5, 12), neon(tab, 6, 11)]
+    == ["MIRAGE GARAGE", "RA_____ PIE_", "OASIS DINER"]
+  for mile in 1..=10 {
+    tab.click("Mile {mile}")
+    expect not tab.has_text(css(".relighting"), "family")
+    expect not ["rainbow pies", "haddad"].any(word => tab.screen().lower_ascii().contains(word))
+  }
+
+  for dark in ["1938", "1940"] {
+    tab.type("Year", dark)
+    expect lit_lots(tab).is_empty() and tab.has_text(css(".relighting"), "the strip stays dark")
+  }
+}
+
+test "playing takes in the photographs' years, and only a place that she has found is pointed to" {
+  road = Highway(54)
+  tab = resume(road, [road.place_of(:motel)], dated: [1985, 1939, 1972])
+  tab.click("Relight the strip")
+  tab.click("Mile 1")
+  tab.type("Year", "1968")
+  expect tab.texts(css(".caption button")) == ["Drive to the family's Mirage Lodge"]
+  tab.click("Play")
+  wait(1s)
+  expect year(tab) == "1972" and tab.count(css(".caption button")) == 0
+  wait(2s)
+  expect year(tab) == "1985"
+  tab.click("Play")
+  expect year(tab) == "1939"
+}
+
+test "relighting starts with what she has at this stop, and prefers the family to a photograph" {
+  road = Highway(54)
+  (found, mile, lit, at) = each(
+    (false, 1, "1985", 2),
+    (false, 6, "1939", 6),
+    (true, 1, "1974", 10),
+    (true, 6, "1939", 6),
+    (true, 7, "1933", 7),
+  )
+  places = [road.place_of(:arrival), road.place_of(:aftermath)]
+  tab = resume(road, places.filter(_ => found), dated: [1985, 1939, 1972])
+  tab.click("Mile {mile}")
+  tab.press("r")
+  expect year(tab) == lit and tab.has_text(css(".here"), "Mile {at}:")
 }

@@ -3,6 +3,7 @@ import json { Json }
 import ./building { first_year, last_year }
 import ./highway { Highway }
 import ./people { Chapter }
+import ./photographs { Photograph }
 import ./simulation { Place }
 import ./weathering { Remains, first_clash, fits, fresh_paint }
 
@@ -10,7 +11,11 @@ import ./weathering { Remains, first_clash, fits, fresh_paint }
 pub data Reading { lot: Size, depth: Size, name: Text }
 pub Reading is Json
 
-pub data Notes { readings: List<Reading> = [], has_knocked: Bool = false }
+// The year that she gave the photograph at this place in the box. A wrong one counts for nothing.
+pub data Dating { index: Int, year: Int }
+pub Dating is Json
+
+pub data Notes { readings: List<Reading> = [], has_knocked: Bool = false, dates: List<Dating> = [] }
 pub Notes is Json
 
 pub type Verdict = right | unlisted | wrong_length | clash(at: Size)
@@ -68,7 +73,7 @@ pub fn Notes.has_read(self, road: Highway, place: Place) -> Bool {
 }
 
 pub fn Notes.write(edit self, place: Place, name: Str) {
-  claim @has_knocked == old @has_knocked
+  claim @has_knocked == old @has_knocked and @dates == old @dates
   claim every reading: Reading {
     @readings.has(reading)
       == ((old @readings).has(reading)
@@ -90,6 +95,42 @@ pub fn Notes.write(edit self, place: Place, name: Str) {
   if not @readings.has(reading) { @readings.push(reading) }
 }
 
+pub fn Notes.has_dated(self, road: Highway, index: Size) -> Bool {
+  require index < road.shoebox.size
+
+  @dates.has(Dating { index, year: road.shoebox[index].year })
+}
+
+// This reads no sign, so it can't give her a chapter, a lead or the last door.
+pub fn Notes.date(edit self, index: Size, year: Int) {
+  claim @readings == old @readings and @has_knocked == old @has_knocked
+
+  // The right year dates this photograph, and no other. No year makes her forget a date.
+  claim every road: Highway {
+    every other, photograph in road.shoebox {
+      @has_dated(road, other)
+        == ((old self).has_dated(road, other) or (other == index and year == photograph.year))
+    }
+  }
+
+  dating = Dating { index, year }
+  if not @dates.has(dating) { @dates.push(dating) }
+}
+
+pub fn Notes.dated_photographs(self, road: Highway) -> List<Photograph> {
+  claim every wanted: Photograph {
+    result.has(wanted)
+      == any index, photograph in road.shoebox { photograph == wanted and @has_dated(road, index) }
+  }
+
+  var dated = List<Photograph>()
+  for index, photograph in road.shoebox {
+    if @has_dated(road, index) { dated.push(photograph) }
+  }
+
+  dated
+}
+
 pub fn Notes.has_found(self, road: Highway, chapter: Chapter) -> Bool {
   @has_read(road, road.place_of(chapter))
 }
@@ -105,30 +146,50 @@ pub fn Notes.found_chapters(self, road: Highway) -> List<Chapter> {
 pub fn Notes.is_complete(self, road: Highway) -> Bool {
   claim result == every chapter: Chapter { @has_read(road, road.place_of(chapter)) }
 
-  // The trail ends just when no year is left dark.
-  claim result == every year in first_year..=last_year { @has_recovered(road, year) }
+  // The trail ends just when she has placed the family in every year. No photograph stands in.
+  claim result == every year in first_year..=last_year { @has_placed_family(road, year) }
 
   prove every chapter: Chapter {
     place = road.place_of(chapter)
-    @has_recovered(road, road.layer(place).stay.first) == @has_read(road, place)
+    @has_placed_family(road, road.layer(place).stay.first) == @has_read(road, place)
   }
 
   Chapter.all.all(chapter => @has_found(road, chapter))
 }
 
-// A year is recovered once she knows where the family was in it.
-pub fn Notes.has_recovered(self, road: Highway, year: Int) -> Bool {
+// Whether she knows where the family was in this year.
+fn Notes.has_placed_family(self, road: Highway, year: Int) -> Bool {
   claim every chapter: Chapter {
     stay = road.layer(road.place_of(chapter)).stay
     if stay.first <= year <= stay.last { result == @has_read(road, road.place_of(chapter)) }
   }
 
-  // Nothing is given away to a blank notebook, and no year outside the sixty is ever lit.
   claim if result { not @readings.is_empty() and first_year <= year <= last_year }
 
   Chapter.all.any(
     chapter => @has_found(road, chapter) and road.layer(road.place_of(chapter)).stay.covers(year)
   )
+}
+
+// A year is recovered once she has read the family's sign of that year, or dated its photograph.
+pub fn Notes.has_recovered(self, road: Highway, year: Int) -> Bool {
+  spec is_dated = any index, photograph in road.shoebox {
+    photograph.year == year and @dates.has(Dating { index, year })
+  }
+
+  claim every chapter: Chapter {
+    stay = road.layer(road.place_of(chapter)).stay
+    if stay.first <= year <= stay.last {
+      result == (@has_read(road, road.place_of(chapter)) or is_dated)
+    }
+  }
+
+  // Nothing is given away to a blank notebook, and no year outside the sixty is ever lit.
+  claim if result {
+    not (@readings.is_empty() and @dates.is_empty()) and first_year <= year <= last_year
+  }
+
+  @has_placed_family(road, year) or @dated_photographs(road).any(it => it.year == year)
 }
 
 pub fn Notes.recovered_years(self, road: Highway) -> List<Int> {

@@ -66,3 +66,32 @@ test "relighting shows each lot's sign of that year, with only the letters that 
   expect spell(notes.known_letters(road, motel)) == "MIRAGE LODGE"
   expect spell(notes.known_letters(road, Place { lot: 1, depth: 0 })) == "_E_ H___ _A_TS"
 }
+
+test "a dated photograph recovers its one year, and reads no sign" {
+  road = Highway(54)
+  index = road.shoebox.find_where(it => it.year == 1968) else panic("no photograph")
+  var notes = Notes {}
+  for _ in 0..2 { notes.date(index, 1968) }
+
+  expect notes.dates.size == 1 and notes.dated_photographs(road) == [road.shoebox[index]]
+  expect notes.recovered_years(road) == [1968] and notes.found_chapters(road).is_empty()
+  expect notes.lit_sign(road, 2, 1968) == motel and not notes.has_read(road, motel)
+
+  // The motel's years include it.
+  notes.write(motel, "MIRAGE LODGE")
+  expect notes.recovered_years(road).size == 17
+}
+
+test "a date that doesn't match its photograph counts for nothing" {
+  road = Highway(54)
+  index = road.shoebox.find_where(it => it.year == 1945) else panic("no photograph")
+
+  // 1946 is the year of another photograph of the same three buildings.
+  notes = Notes {
+    dates: [(index, 1946), (index, 1944), (index, 5000), (-1, 1945), (10, 1945)].map(
+      ((at, year)) => Dating { index: at, year }
+    ),
+  }
+
+  expect notes.dated_photographs(road).is_empty() and notes.recovered_years(road).is_empty()
+}
