@@ -2,6 +2,7 @@
 import widgets/tabs
 import ../keys
 import ../rules/people { Chapter }
+import ./chart { Chart }
 import ./history { FamilyHistory }
 import ./references { Directory, RoofGuide }
 
@@ -9,6 +10,7 @@ pub table Section | label: Str {
   family          | "Family"
   directory       | "Directory"
   roofs           | "Roofs"
+  chart           | "Chart"
 }
 
 var section = Section.family
@@ -46,6 +48,7 @@ pub view Notebook(children: view()) {
         :family => <FamilyHistory/>
         :directory => <Directory/>
         :roofs => <RoofGuide/>
+        :chart => <Chart/>
       }
     </tabs.Panel>
     <footer>children()</footer>

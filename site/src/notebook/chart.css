@@ -1,0 +1,39 @@
+.chart { --margin: 3rem; min-width: 0 }
+
+.decades { display: flex; margin-left: var(--margin); color: #5f5043; font-size: 0.68rem; line-height: 1.5 }
+.decades span { flex: 1; padding-left: 2px; border-left: 1px solid #b9a782 }
+
+.miles { position: relative; isolation: isolate; border-top: 1px solid #b9a782 }
+.mile { display: flex; align-items: center; height: 1.6rem; border-bottom: 1px solid #d6c7a6 }
+.mile b { width: 1.1rem; padding-right: 0.2rem; font-size: 0.72rem; text-align: right }
+.mile > svg { width: calc(var(--margin) - 1.1rem); height: 100%; background: #a9c6bd }
+
+/* Graph paper, with a line for each year and a darker one for each decade. */
+.years {
+  position: relative; flex: 1; height: 100%;
+  background:
+    linear-gradient(90deg, #b9a782 1px, #0000 0) 0 0 / calc(100% / 6) 100%,
+    linear-gradient(90deg, #eee4cc 1px, #0000 0) 0 0 / calc(100% / 60) 100% #fffdf5;
+}
+
+.bar {
+  --paint: #ecc77e;
+  position: absolute; inset-block: 2px; display: block; margin: 0; border-radius: 2px;
+  background: var(--paint); box-shadow: inset 0 0 0 1px #8a6424; color: #2a211d; cursor: pointer;
+}
+
+.bar.family { --paint: #1f6b63; box-shadow: inset 0 0 0 1px #0f3b36; color: #fff }
+.bar input { position: absolute; inset: 0; z-index: 1; width: 100%; height: 100%; margin: 0; opacity: 0; cursor: inherit }
+.bar span { position: absolute; top: 50%; left: 50%; display: flex; translate: -50% -50% }
+.bar span :global(svg) { width: 0.85rem; height: 0.85rem }
+.bar:has(:checked) { z-index: 1; outline: 2px solid #2a211d }
+.bar:has(:focus-visible) { z-index: 1; outline: 3px solid #27507a }
+
+/* A bar of a year or two is narrower than its emblem, or a finger, so those overhang its neighbors. */
+.bar.brief { z-index: 2 }
+.brief span { border-radius: 50%; background: var(--paint) }
+.brief input { left: calc(50% - 0.5rem); width: 1rem }
+
+.entry { display: flex; align-items: start; justify-content: space-between; gap: 0.5rem; min-height: 3.6rem; margin-top: 0.6rem }
+.entry p { margin: 0; font: 0.88rem/1.35 var(--font-heading) }
+.entry button { flex: none }

@@ -1,0 +1,105 @@
+// The chart: a row for each mile, with the years across it.
+import icons { Icon }
+import ../journal
+import ../keys
+import ../lens
+import ../night
+import ../rules/bars { Bar, bars_of }
+import ../rules/building { first_year, last_year }
+import ../rules/records { in_title_case }
+import ../rules/simulation { Place }
+import ../scene/architecture { Shell }
+import ../scene/lettering { emblem }
+import ../trip
+
+live bars = bars_of(journal.road, journal.notebook)
+
+// This is kept here, so that it's still chosen when she turns back to the chart.
+var chosen: Place? = none
+
+task forget_with_the_road {
+  restart on journal.road.number
+
+  @chosen = none
+}
+
+// How much of the chart's width this many years take up.
+fn percent(years: Int) -> F64 { 100.0 * F64(years) / F64(last_year - first_year + 1) }
+
+fn go_to(place: Place) {
+  night.end()
+  trip.drive_to(place.lot)
+  trip.peel_to(place.depth)
+  lens.zoom_to_sign()
+  Window.scroll_into_view("windshield")
+}
+
+pub view Chart() {
+  <section class="chart" aria-label="Chart">
+    <div class="decades" aria-hidden="true">
+      for year in first_year..=last_year by 10 { <span>"{year}"</span> }
+    </div>
+    <div class="miles" role="radiogroup" aria-label="Signs that you've read">
+      for lot, building in journal.road.buildings key lot {
+        <div class="mile">
+          <b>"{lot + 1}"</b>
+          <svg viewBox="-350 -440 700 450" role="img" aria-label={building.built_as.roof}>
+            <Shell trade={building.built_as}/>
+          </svg>
+          <div class="years">
+            for bar in @bars {
+              if bar.place.lot == lot { <SignBar bar={bar}/> }
+            }
+          </div>
+        </div>
+      }
+    </div>
+    <Record/>
+  </section>
+}
+
+// The bars are radio buttons, so Tab stops at just one, and the arrows go through the rest.
+view SignBar(bar: Bar) {
+  stay = bar.stay
+  years = stay.last - stay.first + 1
+  label = "{in_title_case(stay.business.name)}, mile {bar.place.lot + 1}, {records.years(stay)}"
+
+  <label
+    class="bar"
+    class.family={bar.is_family}
+    class.brief={years < 4}
+    style.left="{percent(stay.first - first_year)}%"
+    style.width="{percent(years)}%"
+  >
+    <input
+      type="radio"
+      name="bar"
+      aria-label={if bar.is_family { "{label}, the family's" } else { label }}
+      checked={@chosen == bar.place}
+      on.change={@chosen = bar.place}
+      on.keydown={keys.keep_arrows(event)}
+    />
+    <span><Icon name={emblem(stay.business.trade)}/></span>
+  </label>
+}
+
+view Record() {
+  picked = @bars.first_where(bar => bar.place == @chosen)
+
+  <div class="entry">
+    <p role="status">
+      if picked is some(bar) {
+        <strong>{in_title_case(bar.stay.business.name)}</strong>
+        ", mile {bar.place.lot + 1}. {bar.stay.owner}, {records.years(bar.stay)}. "
+        {records.fate(bar.stay, journal.road.bypass_year)}
+      } else if @bars.is_empty() {
+        "Each sign that you read goes here, on its mile's row and over its years."
+      } else {
+        "Choose a bar for its record. The family's are the dark green ones."
+      }
+    </p>
+    if picked is some(bar) {
+      <button class="small" on.click={go_to(bar.place)}>"Go to this coat"</button>
+    }
+  </div>
+}
