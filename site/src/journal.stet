@@ -13,6 +13,7 @@ live route = @glovebox.value.route
 
 pub live road = Highway(@route)
 pub live notebook = @glovebox.value.notebooks.get(@route) else Notes {}
+pub live dated = @notebook.dated_photographs(@road)
 
 pub fn has_read(place: Place) -> Bool { @notebook.has_read(@road, place) }
 

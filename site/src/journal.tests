@@ -15,6 +15,12 @@ const first_release = `{"route":999,"notebooks":[`
   + `{"lot":5,"depth":2,"name":"BLUE MOON FREEZE"},{"lot":4,"depth":1,"name":"RUBY ANTIQUES"}`
   + `],"has_knocked":true}]]}`
 
+const before_the_shoebox = `{"route":54,"notebooks":[[54,{"readings":[`
+  + `{"lot":2,"depth":0,"name":"MIRAGE LODGE"},{"lot":8,"depth":1,"name":"RAINBOW PIES"},`
+  + `{"lot":5,"depth":1,"name":"RAINBOW PIES"},{"lot":6,"depth":0,"name":"STAR MARKET"},`
+  + `{"lot":9,"depth":2,"name":"ROYAL TIRES"},{"lot":1,"depth":2,"name":"SKYVIEW ROCKS"}`
+  + `],"has_knocked":true}]]}`
+
 fn come_back() -> BrowserTab {
   tab = set_out()
   tab.store(:local, "glovebox", first_release)
@@ -39,6 +45,18 @@ fn check_old_notes(tab: BrowserTab) {
 }
 
 test "notes that the first release saved still count" { check_old_notes(come_back()) }
+
+test "notes from before the shoebox give all sixty years and six bars, and date nothing" {
+  tab = set_out()
+  tab.store(:local, "glovebox", before_the_shoebox)
+  tab.reload()
+  expect tab.count(css(".dateline")) == 6 and tab.has_text(css(".ending"), "February 1957.")
+  expect tab.texts(css(".progress p span")) == ["6 of 34 signs read", "60 of 60 years recovered"]
+  tab.click("Chart")
+  expect tab.count(css(".bar")) == 6 and tab.count(css(".bar.family")) == 6
+  tab.click("Shoebox")
+  expect tab.is_visible("0 of 10 photographs dated")
+}
 
 test "reading a sign on one highway leaves her notes on the others as they were" {
   set_time_limit(60s)

@@ -37,3 +37,11 @@
 .entry { display: flex; align-items: start; justify-content: space-between; gap: 0.5rem; min-height: 3.6rem; margin-top: 0.6rem }
 .entry p { margin: 0; font: 0.88rem/1.35 var(--font-heading) }
 .entry button { flex: none }
+
+/* A dated photograph is a pin through its three rows, at its year. */
+.mark {
+  position: absolute; top: 0; z-index: 3; height: calc(3 * 1.6rem - 1px); border-inline: 1px solid #fffdf5; translate: -50%;
+  box-sizing: content-box; width: 2px; background: #a23627; pointer-events: none;
+}
+
+.mark::before { content: ""; position: absolute; top: -3px; left: -2px; width: 6px; height: 6px; border-radius: 50%; background: inherit }

@@ -26,6 +26,8 @@ task forget_with_the_road {
 // How much of the chart's width this many years take up.
 fn percent(years: Int) -> F64 { 100.0 * F64(years) / F64(last_year - first_year + 1) }
 
+fn middle_of(year: Int) -> F64 { percent(year - first_year) + percent(1) / 2.0 }
+
 fn go_to(place: Place) {
   night.end()
   trip.drive_to(place.lot)
@@ -49,6 +51,15 @@ pub view Chart() {
           <div class="years">
             for bar in @bars {
               if bar.place.lot == lot { <SignBar bar={bar}/> }
+            }
+            for photograph in journal.dated key photograph.year {
+              if photograph.lot != lot { continue }
+              <i
+                class="mark"
+                role="img"
+                aria-label="Photograph of {photograph.dateline()}"
+                style.left="{middle_of(photograph.year)}%"
+              ></i>
             }
           </div>
         </div>
@@ -95,7 +106,7 @@ view Record() {
       } else if @bars.is_empty() {
         "Each sign that you read goes here, on its mile's row and over its years."
       } else {
-        "Choose a bar for its record. The family's are the dark green ones."
+        "Choose a bar for its record. The family's are dark green, and a red pin is a dated photograph."
       }
     </p>
     if picked is some(bar) {

@@ -81,3 +81,13 @@ test "a bar stays chosen while she turns the pages, but not on another highway" 
   take_highway(set_out(), "43")
   expect tab.count(css(".bar")) == 0 and not tab.is_visible("Go to this coat")
 }
+
+test "a dated photograph is marked at its year, across its three miles" {
+  tab = resume(Highway(54), two_signs, dated: [1939])
+  tab.click("Chart")
+  expect tab.name_of(css(".mark")) == "Photograph of 1939, miles 5–7"
+  (rows, mark) = (tab.bounding_boxes(css(".years")), tab.bounding_box(css(".mark")))
+  expect (1930.0 + 60.0 * (mark.x + mark.width / 2.0 - rows[0].x) / rows[0].width).floor() == 1939.0
+  expect rows.find_where(row => row.overlaps(mark)) == 4
+  expect rows.count(row => row.overlaps(mark)) == 3
+}

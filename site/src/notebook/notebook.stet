@@ -5,12 +5,14 @@ import ../rules/people { Chapter }
 import ./chart { Chart }
 import ./history { FamilyHistory }
 import ./references { Directory, RoofGuide }
+import ./shoebox { Shoebox }
 
 pub table Section | label: Str {
   family          | "Family"
   directory       | "Directory"
   roofs           | "Roofs"
   chart           | "Chart"
+  shoebox         | "Shoebox"
 }
 
 var section = Section.family
@@ -49,6 +51,7 @@ pub view Notebook(children: view()) {
         :directory => <Directory/>
         :roofs => <RoofGuide/>
         :chart => <Chart/>
+        :shoebox => <Shoebox/>
       }
     </tabs.Panel>
     <footer>children()</footer>

@@ -30,7 +30,7 @@ pub fn relight_photograph(photograph: Photograph) {
 pub fn relight_strip() {
   found = journal.notebook.found_chapters(journal.road)
   here = found.first_where(chapter => journal.road.place_of(chapter).lot == trip.stop)
-  dated = journal.notebook.dated_photographs(journal.road).sorted_by(it => it.year)
+  dated = journal.dated.sorted_by(it => it.year)
   taken_here = dated.last_where(it => it.middle() == trip.stop)
   if here is none and (taken_here is not none or found.is_empty()) {
     relight_photograph((taken_here else dated.last()) else return)

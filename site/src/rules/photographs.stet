@@ -1,6 +1,7 @@
 // Which views of the strip are in her shoebox.
 import random { Rng }
-import ./building { Building, Year, first_year, last_year }
+import ./building { Building, Front, Year, first_year, last_year }
+import ./trades { Trade }
 
 pub const buildings_shown = 3
 
@@ -8,6 +9,29 @@ pub const buildings_shown = 3
 pub data Photograph { lot: Size, year: Year }
 
 pub fn Photograph.middle(self) -> Size { @lot + 1 }
+
+// Such as "1939, miles 5–7".
+pub fn Photograph.dateline(self) -> Text { "{@year}, miles {@lot + 1}–{@lot + buildings_shown}" }
+
+// All that a photograph shows of one building.
+pub data Subject { built_as: Trade, front: Front }
+
+pub fn Photograph.subjects(self, buildings: [Building]) -> List<Subject> {
+  buildings[@lot..@lot + buildings_shown].map(
+    building => Subject { built_as: building.built_as, front: building.front_in(@year) }
+  )
+}
+
+pub fn Subject.use(self) -> Str { if @front is :emblem(trade) { trade.noun } else { "boarded up" } }
+
+pub fn describe(subjects: [Subject]) -> Text {
+  var words = "An old snapshot of three buildings."
+  for i, subject in subjects {
+    words += " {subject.built_as.roof} roof {position(i)}: {subject.use()}."
+  }
+
+  words
+}
 
 pub table position(from_left: Int) -> Str {
   0    => "on the left"
