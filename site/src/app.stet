@@ -1,5 +1,6 @@
 import icons { Icon }
 import ./panels/driving { Driving }
+import ./dating
 import ./detour { Detour }
 import ./guessing
 import ./journal
@@ -18,8 +19,12 @@ import ./rules/notes { Notes }
 claim never uses journal.write except [guessing.offer]
 claim never uses Notes.write except [journal.write]
 
+// The same goes for a photograph's year.
+claim never uses journal.date except [dating.offer]
+claim never uses Notes.date except [journal.date]
+
 // Nothing else on the page can change or erase what's saved.
-claim never uses Storage.set except [journal.write, journal.note_the_visit, journal.take_route]
+claim never uses Storage.set except [journal.write, journal.date, journal.note_the_visit, journal.take_route]
 
 view Page() {
   var is_leaving = false

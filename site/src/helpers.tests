@@ -54,6 +54,18 @@ pub fn read_sign(tab: BrowserTab, mile: Int, coat: Str, name: Str) {
   guess(tab, name)
 }
 
+pub fn clip_photograph(tab: BrowserTab, road: Highway, year: Int) {
+  tab.click("Shoebox")
+  tab.click("Clip to the chart: No. {index_of(road, year) + 1}")
+}
+
+// Returns what she's told.
+pub fn try_year(tab: BrowserTab, typed: Str) -> Text {
+  tab.type("Year of the photograph", typed)
+  tab.press("enter")
+  tab.texts(css(".clipped [role=status]")).join("")
+}
+
 pub fn take_highway(tab: BrowserTab, number: Str) {
   tab.click("Another highway")
   tab.type("Highway number, from 1 to 999", number)

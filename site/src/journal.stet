@@ -1,6 +1,7 @@
 // What's kept between visits: which highway she's on, and her notes on each that she has driven.
 import json { Json }
 import storage
+import ./rules/dates { Dated }
 import ./rules/highway { Highway, RouteNumber }
 import ./rules/notes { Confirmed, Notes }
 import ./rules/simulation { Place }
@@ -20,6 +21,12 @@ pub fn has_read(place: Place) -> Bool { @notebook.has_read(@road, place) }
 pub fn write(sign: Confirmed) {
   @glovebox.change(
     it => it.notebooks.get_or_insert(sign.route, Notes {}).write(sign.place, sign.name)
+  )
+}
+
+pub fn date(photograph: Dated) {
+  @glovebox.change(
+    it => it.notebooks.get_or_insert(photograph.route, Notes {}).date(photograph.index, photograph.year)
   )
 }
 

@@ -1,3 +1,5 @@
+/* The photograph is above the chart, or beside it where there's room. */
+.spread { display: grid; grid-template-columns: repeat(auto-fit, minmax(min(17rem, 100%), 1fr)); gap: 0.2rem 1.5rem }
 .chart { --margin: 3rem; min-width: 0 }
 
 .decades { display: flex; margin-left: var(--margin); color: #5f5043; font-size: 0.68rem; line-height: 1.5 }
@@ -37,6 +39,10 @@
 .entry { display: flex; align-items: start; justify-content: space-between; gap: 0.5rem; min-height: 3.6rem; margin-top: 0.6rem }
 .entry p { margin: 0; font: 0.88rem/1.35 var(--font-heading) }
 .entry button { flex: none }
+
+/* A line down the chart follows the year that she types. */
+.overlay { position: absolute; inset: 0 0 0 var(--margin); z-index: 3; pointer-events: none }
+.ruler { position: absolute; inset-block: 0; border-left: 2px dotted #27507a; translate: -50% }
 
 /* A dated photograph is a pin through its three rows, at its year. */
 .mark {

@@ -1,5 +1,6 @@
 // The chart: a row for each mile, with the years across it.
 import icons { Icon }
+import ../dating
 import ../journal
 import ../keys
 import ../lens
@@ -11,6 +12,7 @@ import ../rules/simulation { Place }
 import ../scene/architecture { Shell }
 import ../scene/lettering { emblem }
 import ../trip
+import ./shoebox { Clipped }
 
 live bars = bars_of(journal.road, journal.notebook)
 
@@ -36,7 +38,14 @@ fn go_to(place: Place) {
   Window.scroll_into_view("windshield")
 }
 
-pub view Chart() {
+pub view ChartPage() {
+  <div class="spread">
+    if dating.clipped is some(index) { <Clipped index={index}/> }
+    <Chart/>
+  </div>
+}
+
+view Chart() {
   <section class="chart" aria-label="Chart">
     <div class="decades" aria-hidden="true">
       for year in first_year..=last_year by 10 { <span>"{year}"</span> }
@@ -63,6 +72,9 @@ pub view Chart() {
             }
           </div>
         </div>
+      }
+      if dating.entered is some(year) {
+        <div class="overlay"><i class="ruler" style.left="{middle_of(year)}%"></i></div>
       }
     </div>
     <Record/>

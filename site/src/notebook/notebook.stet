@@ -2,7 +2,7 @@
 import widgets/tabs
 import ../keys
 import ../rules/people { Chapter }
-import ./chart { Chart }
+import ./chart { ChartPage }
 import ./history { FamilyHistory }
 import ./references { Directory, RoofGuide }
 import ./shoebox { Shoebox }
@@ -16,6 +16,8 @@ pub table Section | label: Str {
 }
 
 var section = Section.family
+
+pub fn open_at(page: Section) { @section = page }
 
 pub action turn_to(chapter: Chapter) {
   restart if running
@@ -50,7 +52,7 @@ pub view Notebook(children: view()) {
         :family => <FamilyHistory/>
         :directory => <Directory/>
         :roofs => <RoofGuide/>
-        :chart => <Chart/>
+        :chart => <ChartPage/>
         :shoebox => <Shoebox/>
       }
     </tabs.Panel>

@@ -116,6 +116,20 @@ pub fn judge(road: Highway, notes: Notes, photograph: Photograph, entered: Year?
   if allowed == 1 { :right } else { :undecided(allowed) }
 }
 
+// Only `confirm` makes one, so whatever takes one can't be given a year that wasn't judged right.
+pub check Dated { pub route: Int, pub index: Size, pub year: Int }
+
+pub fn confirm(road: Highway, notes: Notes, index: Size, entered: Year?) -> Dated? {
+  require index < road.shoebox.size
+  claim (result is not none) == (judge(road, notes, road.shoebox[index], entered) == :right)
+  claim if result is some(it) {
+    it.route == road.number and it.index == index and it.year == road.shoebox[index].year
+  }
+
+  if judge(road, notes, road.shoebox[index], entered) != :right { return none }
+  Dated { route: road.number, index, year: try entered }
+}
+
 spec fn has_read_walls(road: Highway, notes: Notes, photograph: Photograph) -> Bool {
   every lot in photograph.lot..photograph.lot + 3 {
     every depth in 0..road.buildings[lot].layers.size { notes.has_read(road, Place { lot, depth }) }

@@ -1,0 +1,48 @@
+// The photograph that she has clipped to the chart, and trying a year for it. All this is kept
+// while she turns to another page of the notebook, or drives off to read a wall.
+import ./journal
+import ./rules/dates { Verdict, confirm, judge, read_year }
+
+data Clip { route: Int, index: Size }
+
+var clip: Clip? = none
+var told: Verdict? = none
+pub var typed = ""
+
+pub live clipped = if @clip?.route == journal.road.number { @clip?.index } else { none }
+pub live entered = read_year(@typed)
+
+// Once she reads a sign that changes the answer, the old one goes.
+pub live verdict = if @clipped is some(index)
+    and @told == judge(journal.road, journal.notebook, journal.road.shoebox[index], @entered) {
+  @told
+} else {
+  none
+}
+
+task forget_with_the_road {
+  restart on journal.road.number
+
+  unclip()
+}
+
+pub fn clip_on(index: Size) {
+  if index != @clipped { enter("") }
+  @clip = Clip { route: journal.road.number, index }
+}
+
+pub fn unclip() {
+  @clip = none
+  enter("")
+}
+
+pub fn enter(text: Str) {
+  @typed = text
+  @told = none
+}
+
+pub fn offer() {
+  index = @clipped else return
+  @told = judge(journal.road, journal.notebook, journal.road.shoebox[index], @entered)
+  journal.date(confirm(journal.road, journal.notebook, index, @entered) else return)
+}
