@@ -25,29 +25,28 @@
 }
 
 .bar.family { --paint: #1f6b63; box-shadow: inset 0 0 0 1px #0f3b36; color: #fff }
-.bar input { position: absolute; inset: 0; z-index: 1; width: 100%; height: 100%; margin: 0; opacity: 0; cursor: inherit }
-.bar span { position: absolute; top: 50%; left: 50%; display: flex; translate: -50% -50% }
+.bar input { position: absolute; inset: 0; z-index: 3; width: 100%; height: 100%; margin: 0; opacity: 0; cursor: inherit }
+.bar span { position: absolute; top: 50%; left: 50%; z-index: 2; display: flex; border-radius: 3px; background: var(--paint); translate: -50% -50% }
 .bar span :global(svg) { width: 0.85rem; height: 0.85rem }
-.bar:has(:checked) { z-index: 1; outline: 2px solid #2a211d }
-.bar:has(:focus-visible) { z-index: 1; outline: 3px solid #27507a }
+.bar:has(:checked) { z-index: 4; outline: 2px solid #2a211d }
+.bar:has(:focus-visible) { z-index: 4; outline: 3px solid #27507a }
 
 /* A bar of a year or two is narrower than its emblem, or a finger, so those overhang its neighbors. */
-.bar.brief { z-index: 2 }
-.brief span { border-radius: 50%; background: var(--paint) }
-.brief input { left: calc(50% - 0.5rem); width: 1rem }
+.brief span { box-shadow: 0 0 0 1px #8a6424 }
+.brief input { z-index: 5; left: calc(50% - 0.5rem); width: 1rem }
 
 .entry { display: flex; align-items: start; justify-content: space-between; gap: 0.5rem; min-height: 3.6rem; margin-top: 0.6rem }
 .entry p { margin: 0; font: 0.88rem/1.35 var(--font-heading) }
 .entry button { flex: none }
 
 /* A line down the chart follows the year that she types. */
-.overlay { position: absolute; inset: 0 0 0 var(--margin); z-index: 3; pointer-events: none }
+.overlay { position: absolute; inset: 0 0 0 var(--margin); z-index: 1; pointer-events: none }
 .ruler { position: absolute; inset-block: 0; border-left: 2px dotted #27507a; translate: -50% }
 
-/* A dated photograph is a pin through its three rows, at its year. */
+/* A dated photograph is a pin through its three rows, at its year. It passes under the emblems. */
 .mark {
-  position: absolute; top: 0; z-index: 3; height: calc(3 * 1.6rem - 1px); border-inline: 1px solid #fffdf5; translate: -50%;
-  box-sizing: content-box; width: 2px; background: #a23627; pointer-events: none;
+  position: absolute; top: 0; z-index: 1; width: 2px; height: calc(3 * 1.6rem - 1px);
+  background: #c8402c; translate: -50%; pointer-events: none;
 }
 
 .mark::before { content: ""; position: absolute; top: -3px; left: -2px; width: 6px; height: 6px; border-radius: 50%; background: inherit }

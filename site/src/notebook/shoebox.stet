@@ -8,7 +8,9 @@ import ../rules/photographs { Photograph }
 import ../scene/snapshot { Snapshot }
 import ./notebook
 
-fn tally() -> Text { "{journal.dated.size} of {journal.road.shoebox.size} photographs dated" }
+fn tally() -> Text {
+  "{journal.dated.size} of {journal.road.shoebox.size} photographs dated"
+}
 
 pub view Shoebox() {
   task find_her_place {
@@ -80,7 +82,10 @@ pub view Clipped(index: Size) {
         <button class="primary">"Date it"</button>
       </form>
     }
-    <p role="status" class.refused={not is_dated and dating.verdict is some(:not_a_year | :ruled_out(_))}>
+    <p
+      role="status"
+      class.refused={not is_dated and dating.verdict is some(:not_a_year | :ruled_out(_))}
+    >
       if is_dated {
         "That recovers {photograph.year}. {tally()}."
       } else if dating.verdict is some(verdict) {

@@ -1,5 +1,5 @@
-import test_tabs { css }
-import ../helpers { index_of, resume, set_out }
+import test_tabs { BrowserTab, css, wait }
+import ../helpers { clip_photograph, index_of, resume, set_out, try_year }
 import ../rules/highway { Highway }
 import ../scene/roofs
 
@@ -68,4 +68,74 @@ test "only a photograph whose saved date matches it shows its year and miles" {
   expect tab.texts(css(".shoebox h3")).filter(title => not title.ends_with("Undated"))
     == ["No. {right + 1} · 1939, miles 5–7"]
   expect tab.texts(css(".progress p span")) == ["0 of 34 signs read", "1 of 60 years recovered"]
+}
+
+fn is_in_sight(tab: BrowserTab, selector: Str, height: Int) -> Bool {
+  (box, leaf) = (tab.bounding_box(css(selector)), tab.bounding_box(css(".leaf")))
+  box.y >= max(leaf.y, 0.0) - 1.0
+    and box.y + box.height <= min(leaf.y + leaf.height, F64(height)) + 1.0
+}
+
+// Highway 637 has the largest box.
+test "a photograph and the whole chart are in sight together, and the box keeps her place" {
+  set_time_limit(120s)
+  road = Highway(637)
+  (width, height) = each((360, 640), (740, 360), (1024, 1366), (960, 700))
+  tab = resume(road, road.places(), dated: [road.shoebox[0].year])
+  tab.resize(width, height)
+  clip_photograph(tab, road, road.shoebox[16].year)
+  expect try_year(tab, "1930").starts_with("No: ")
+  expect [".snapshot", ".clipped form", ".miles"].all(part => is_in_sight(tab, part, height))
+  expect ["html", ".leaf", "[role=tablist]"].all(part => not tab.overflows_horizontally(css(part)))
+
+  tab.click("Shoebox")
+  expect is_in_sight(tab, "#photograph-16", height)
+  expect ["html", ".leaf"].all(part => not tab.overflows_horizontally(css(part)))
+  tab.click("Chart")
+  tab.click("Put it back")
+  expect is_in_sight(tab, "#photograph-16", height) and tab.is_focused("Clip to the chart: No. 17")
+}
+
+test "on a phone, going to a coat or relighting brings the road into sight" {
+  set_time_limit(60s)
+  road = Highway(54)
+  tab = resume(road, [road.places()[0]], dated: [1939])
+  tab.resize(360, 640)
+  for button in ["Go to this coat", "Relight 1939 at mile 6"] {
+    clip_photograph(tab, road, 1939)
+    tab.click(css(".bar input"))
+    tab.click(button)
+    wait(2s)
+    expect tab.bounding_box(css(".windshield")).y >= -1.0
+    expect tab.texts(css(".clipped h3")) == ["No. 2 · 1939, miles 5–7"]
+  }
+}
+
+test "a photograph can be compared, dated and relit with the keyboard alone" {
+  set_time_limit(60s)
+  road = Highway(54)
+  tab = resume(road, road.places().filter(place => place.lot is 4 | 6))
+  tab.press_in("Family", "end")
+  for key in ["tab", "tab", "tab", "enter", "tab", "tab"] { tab.press(key) }
+
+  expect tab.is_focused("Year of the photograph")
+  for key in ["1", "9", "3", "left", "right", "9", "tab", "tab", "right"] { tab.press(key) }
+
+  expect tab.has_text(css(".entry"), "Skyview Pies") and tab.texts(css(".wheel h2")) == ["Mile 1"]
+  tab.press("z")
+  expect tab.is_visible("Back to the car")
+  for key in ["shift+tab", "enter"] { tab.press(key) }
+
+  expect tab.is_visible("No. 2 · 1939, miles 5–7") and tab.is_focused(css(".clipped"))
+  for key in ["tab", "tab", "enter"] { tab.press(key) }
+
+  expect tab.texts(css(".relighting h2")) == ["1939"]
+}
+
+test "nothing that she presses with a photograph in hand makes the page fail" {
+  set_time_limit(120s)
+  road = Highway(54)
+  tab = resume(road, road.places()[..20], dated: [1939])
+  clip_photograph(tab, road, 1968)
+  tab.run_random_steps(40)
 }

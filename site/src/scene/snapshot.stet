@@ -7,7 +7,7 @@ import ./lettering { emblem }
 pub view Snapshot(subjects: List<Subject>) {
   <div class="snapshot" role="img" aria-label={photographs.describe(subjects)}>
     <svg viewBox="-990 -500 1920 610">
-      <rect x="-990" y="-500" width="1920" height="610" fill="#94a5a6"/>
+      <rect x="-990" y="-500" width="1920" height="610" fill="#a9b9b9"/>
       <path d="M-990 -60V-150h230l60 -70h170l70 110h520l50 -60h200l80 80h540V-60Z" fill="#8d7c70"/>
       <rect x="-990" y="-62" width="1920" height="172" fill="#b89a6e"/>
       <path d="M-990 85H930" stroke="#6a625e" stroke-width="60"/>
