@@ -24,7 +24,12 @@ claim never uses journal.date except [dating.offer]
 claim never uses Notes.date except [journal.date]
 
 // Nothing else on the page can change or erase what's saved.
-claim never uses Storage.set except [journal.write, journal.date, journal.note_the_visit, journal.take_route]
+claim never uses Storage.set except [
+  journal.write,
+  journal.date,
+  journal.note_the_visit,
+  journal.take_route,
+]
 
 view Page() {
   var is_leaving = false

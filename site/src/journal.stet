@@ -26,7 +26,8 @@ pub fn write(sign: Confirmed) {
 
 pub fn date(photograph: Dated) {
   @glovebox.change(
-    it => it.notebooks.get_or_insert(photograph.route, Notes {}).date(photograph.index, photograph.year)
+    it => it.notebooks.get_or_insert(photograph.route, Notes {})
+      .date(photograph.index, photograph.year)
   )
 }
 

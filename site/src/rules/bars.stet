@@ -12,15 +12,16 @@ pub fn bars_of(road: Highway, notes: Notes) -> List<Bar> {
   claim every place: Place {
     (any bar in result { bar.place == place }) == (road.has(place) and notes.has_read(road, place))
   }
+
   claim every bar in result {
     road.has(bar.place)
       and bar.stay == road.layer(bar.place).stay
       and bar.is_family == any chapter: Chapter { road.place_of(chapter) == bar.place }
   }
 
-  road.places()
-    .filter(place => notes.has_read(road, place))
-    .map(
-      place => Bar { place, stay: road.layer(place).stay, is_family: road.chapter_at(place) is not none }
-    )
+  road.places().filter(place => notes.has_read(road, place)).map(place => Bar {
+    place,
+    stay: road.layer(place).stay,
+    is_family: road.chapter_at(place) is not none,
+  })
 }

@@ -33,8 +33,10 @@ spec fn rules_out(road: Highway, notes: Notes, lot: Size, shown: Front, year: In
 }
 
 spec fn allows(road: Highway, notes: Notes, photograph: Photograph, year: Int) -> Bool {
-  every lot in photograph.lot..photograph.lot + 3 {
-    not rules_out(road, notes, lot, road.buildings[lot].front_in(photograph.year), year)
+  every lot, building in road.buildings {
+    if photograph.lot <= lot < photograph.lot + 3 {
+      not rules_out(road, notes, lot, building.front_in(photograph.year), year)
+    }
   }
 }
 
@@ -86,14 +88,9 @@ pub fn judge(road: Highway, notes: Notes, photograph: Photograph, entered: Year?
   }
 
   claim if entered is some(year) and result is :ruled_out(objection) {
+    shown = road.buildings[objection.lot].front_in(photograph.year)
     photograph.lot <= objection.lot < photograph.lot + 3
-      and is_fair(
-        road,
-        notes,
-        objection,
-        road.buildings[objection.lot].front_in(photograph.year),
-        year,
-      )
+      and is_fair(road, notes, objection, shown, year)
   }
 
   // The true year is never ruled out, no other is accepted, and reading the three walls is enough.
@@ -103,17 +100,92 @@ pub fn judge(road: Highway, notes: Notes, photograph: Photograph, entered: Year?
     result == :right
   }
 
+  prove allows(road, notes, photograph, photograph.year) by {
+    walls_tell(road, notes, photograph, first_year)
+  }
+
+  prove every other in first_year..=last_year {
+    if has_read_walls(road, notes, photograph) and other != photograph.year {
+      not allows(road, notes, photograph, other)
+    }
+  } by {
+    walls_tell(road, notes, photograph, other)
+  }
+
   year = entered else return :not_a_year
   if find_objection(road, notes, photograph, year) is some(objection) {
     return :ruled_out(objection)
   }
 
-  var allowed = 0
-  for other in first_year..=last_year {
-    if find_objection(road, notes, photograph, other) is none { allowed += 1 }
+  allowed = allowed_years(road, notes, photograph)
+  prove allowed.has(year)
+  prove if allowed.size > 1 {
+    allowed.has(allowed[0]) and allowed.has(allowed[1]) and allowed[0] < allowed[1]
   }
 
-  if allowed == 1 { :right } else { :undecided(allowed) }
+  prove if allowed.size > 1 and has_read_walls(road, notes, photograph) {
+    allowed[0] == photograph.year and allowed[1] == photograph.year
+  }
+
+  if allowed.size == 1 { :right } else { :undecided(allowed.size) }
+}
+
+fn allowed_years(road: Highway, notes: Notes, photograph: Photograph) -> List<Int> {
+  require photograph.lot + buildings_shown <= road.buildings.size
+  claim every year: Int {
+    result.has(year) == (first_year <= year <= last_year and allows(road, notes, photograph, year))
+  }
+
+  claim every i in 1..result.size { result[i - 1] < result[i] }
+  claim result.size
+    == range_list(first_year, last_year + 1).count(year => allows(road, notes, photograph, year))
+
+  var years = List<Int>()
+  for year in first_year..=last_year {
+    invariant every it: Int {
+      years.has(it) == (first_year <= it < year and allows(road, notes, photograph, it))
+    }
+
+    invariant years.size
+      == range_list(first_year, year).count(it => allows(road, notes, photograph, it))
+
+    if find_objection(road, notes, photograph, year) is none { years.push(year) }
+  }
+
+  years
+}
+
+// A wall never rules out a year that looked as it's shown, and once it's all read, it rules out the
+// rest.
+proof fn wall_tells(road: Highway, notes: Notes, lot: Size, taken: Int, year: Int) {
+  require lot < road.buildings.size and road.buildings[lot].front_in(taken) != :unbuilt
+
+  spec shown = road.buildings[lot].front_in(taken)
+  claim not rules_out(road, notes, lot, shown, taken)
+  claim if road.buildings[lot].front_in(year) != shown
+      and every depth in 0..road.buildings[lot].layers.size {
+        notes.has_read(road, Place { lot, depth })
+      } {
+    rules_out(road, notes, lot, shown, year)
+  }
+}
+
+proof fn walls_tell(road: Highway, notes: Notes, photograph: Photograph, year: Int) {
+  require photographs.qualifies(road.buildings, photograph) and first_year <= year <= last_year
+  claim allows(road, notes, photograph, photograph.year)
+  claim if has_read_walls(road, notes, photograph) and year != photograph.year {
+    not allows(road, notes, photograph, year)
+  }
+
+  prove every lot in photograph.lot..photograph.lot + 3 {
+    not rules_out(road, notes, lot, road.buildings[lot].front_in(photograph.year), photograph.year)
+  } by {
+    wall_tells(road, notes, lot, photograph.year, year)
+  }
+
+  proof wall_tells(road, notes, photograph.lot, photograph.year, year)
+  proof wall_tells(road, notes, photograph.lot + 1, photograph.year, year)
+  proof wall_tells(road, notes, photograph.lot + 2, photograph.year, year)
 }
 
 // Only `confirm` makes one, so whatever takes one can't be given a year that wasn't judged right.
@@ -137,6 +209,14 @@ spec fn has_read_walls(road: Highway, notes: Notes, photograph: Photograph) -> B
 }
 
 fn find_objection(road: Highway, notes: Notes, photograph: Photograph, year: Int) -> Objection? {
+  require photograph.lot + buildings_shown <= road.buildings.size
+  claim (result is none) == allows(road, notes, photograph, year)
+  claim if result is some(objection) {
+    shown = road.buildings[objection.lot].front_in(photograph.year)
+    photograph.lot <= objection.lot < photograph.lot + 3
+      and is_fair(road, notes, objection, shown, year)
+  }
+
   for lot in photograph.lot..photograph.lot + buildings_shown {
     shown = road.buildings[lot].front_in(photograph.year)
     if objection_at(road, notes, lot, shown, year) is some(objection) { return objection }
@@ -146,8 +226,23 @@ fn find_objection(road: Highway, notes: Notes, photograph: Photograph, year: Int
 }
 
 fn objection_at(road: Highway, notes: Notes, lot: Size, shown: Front, year: Int) -> Objection? {
+  require lot < road.buildings.size
+  proved require if shown is :emblem(trade) {
+    any layer in road.buildings[lot].layers { layer.stay.business.trade == trade }
+  }
+
+  claim (result is not none) == rules_out(road, notes, lot, shown, year)
+  claim if result is some(objection) {
+    objection.lot == lot and is_fair(road, notes, objection, shown, year)
+  }
+
   var alike = List<Size>()
   for depth, layer in road.buildings[lot].layers {
+    invariant every it: Size {
+      alike.has(it)
+        == (it < depth and shown == :emblem(road.buildings[lot].layers[it].stay.business.trade))
+    }
+
     is_alike = shown == :emblem(layer.stay.business.trade)
     if is_alike { alike.push(depth) }
     if not notes.has_read(road, Place { lot, depth }) { continue }

@@ -17,12 +17,15 @@ pub fn Photograph.dateline(self) -> Text { "{@year}, miles {@lot + 1}–{@lot + 
 pub data Subject { built_as: Trade, front: Front }
 
 pub fn Photograph.subjects(self, buildings: [Building]) -> List<Subject> {
-  buildings[@lot..@lot + buildings_shown].map(
-    building => Subject { built_as: building.built_as, front: building.front_in(@year) }
-  )
+  buildings[@lot..@lot + buildings_shown].map(building => Subject {
+    built_as: building.built_as,
+    front: building.front_in(@year),
+  })
 }
 
-pub fn Subject.use(self) -> Str { if @front is :emblem(trade) { trade.noun } else { "boarded up" } }
+pub fn Subject.use(self) -> Str {
+  if @front is :emblem(trade) { trade.noun } else { "boarded up" }
+}
 
 pub fn describe(subjects: [Subject]) -> Text {
   var words = "An old snapshot of three buildings."
@@ -60,11 +63,19 @@ pub fn fill_box(buildings: [Building], edit rng: Rng) -> List<Photograph> {
 
   var box = List<Photograph>()
   for year in first_year..=last_year {
+    invariant every it: Photograph {
+      box.has(it) == (it.year < year and best_view(buildings, it.year) == it)
+    }
+
     if best_view(buildings, year) is some(photograph) { box.push(photograph) }
   }
 
   // A shuffle can leave a small box in order, from either end. Two photographs always are.
-  while box.size > 2 and (is_in_order(box) or is_in_order(box.reversed())) { rng.shuffle(edit box) }
+  while box.size > 2 and (is_in_order(box) or is_in_order(box.reversed())) {
+    invariant every it: Photograph { box.has(it) == (best_view(buildings, it.year) == it) }
+
+    rng.shuffle(edit box)
+  }
 
   box
 }
@@ -98,6 +109,9 @@ fn best_view(buildings: [Building], year: Year) -> Photograph? {
 }
 
 fn count_empty(buildings: [Building], photograph: Photograph) -> Int {
+  require photograph.lot <= buildings.size - buildings_shown
+  claim never panics
+
   shown = buildings[photograph.lot..photograph.lot + buildings_shown]
   shown.count(building => building.front_in(photograph.year) == :empty)
 }

@@ -1,4 +1,5 @@
-// An old snapshot. It's given only roofs and fronts, so nothing in it can depend on a mile or a year.
+// An old snapshot. It's given only roofs and fronts, so nothing in it can depend on a mile or a
+// year.
 import icons { Icon }
 import ../rules/photographs { Subject }
 import ./architecture { Shell }
