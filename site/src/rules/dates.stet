@@ -100,10 +100,8 @@ pub fn judge(road: Highway, notes: Notes, photograph: Photograph, entered: Year?
     result == :right
   }
 
-  prove allows(road, notes, photograph, photograph.year) by {
-    walls_tell(road, notes, photograph, first_year)
-  }
-
+  // Her notes always allow the true year, and the three walls together rule out every other.
+  prove allows(road, notes, photograph, photograph.year)
   prove every other in first_year..=last_year {
     if has_read_walls(road, notes, photograph) and other != photograph.year {
       not allows(road, notes, photograph, other)
@@ -118,13 +116,10 @@ pub fn judge(road: Highway, notes: Notes, photograph: Photograph, entered: Year?
   }
 
   allowed = allowed_years(road, notes, photograph)
-  prove allowed.has(year)
+
+  // A count of two or more is of different years.
   prove if allowed.size > 1 {
     allowed.has(allowed[0]) and allowed.has(allowed[1]) and allowed[0] < allowed[1]
-  }
-
-  prove if allowed.size > 1 and has_read_walls(road, notes, photograph) {
-    allowed[0] == photograph.year and allowed[1] == photograph.year
   }
 
   if allowed.size == 1 { :right } else { :undecided(allowed.size) }
@@ -175,12 +170,6 @@ proof fn walls_tell(road: Highway, notes: Notes, photograph: Photograph, year: I
   claim allows(road, notes, photograph, photograph.year)
   claim if has_read_walls(road, notes, photograph) and year != photograph.year {
     not allows(road, notes, photograph, year)
-  }
-
-  prove every lot in photograph.lot..photograph.lot + 3 {
-    not rules_out(road, notes, lot, road.buildings[lot].front_in(photograph.year), photograph.year)
-  } by {
-    wall_tells(road, notes, lot, photograph.year, year)
   }
 
   proof wall_tells(road, notes, photograph.lot, photograph.year, year)

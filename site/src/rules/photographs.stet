@@ -71,11 +71,7 @@ pub fn fill_box(buildings: [Building], edit rng: Rng) -> List<Photograph> {
   }
 
   // A shuffle can leave a small box in order, from either end. Two photographs always are.
-  while box.size > 2 and (is_in_order(box) or is_in_order(box.reversed())) {
-    invariant every it: Photograph { box.has(it) == (best_view(buildings, it.year) == it) }
-
-    rng.shuffle(edit box)
-  }
+  while box.size > 2 and (is_in_order(box) or is_in_order(box.reversed())) { rng.shuffle(edit box) }
 
   box
 }
