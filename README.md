@@ -50,6 +50,17 @@ chapter or lead, and doesn't count toward the last door. On its night, nothing n
 place of the family's that she hasn't read. A saved date that doesn't match its photograph counts for
 nothing. Neither the chart nor a verdict gives the name, owner or years of an unread sign.
 
+The ticket left these open:
+
+- A lot that isn't built on yet doesn't look like an empty building. The ticket's counts need that.
+- The key and the leads that she already has stay in the notebook on a photograph's night.
+- "Relight the strip" takes the family's place that she's at, or else a dated photograph whose middle
+  building she's at. Elsewhere it takes the family's latest place, or else the latest photograph.
+- A verdict goes once she changes the year, or reads a sign that changes the answer. Reading never
+  dates a photograph by itself.
+- The clipped photograph, its typed year and the chosen bar last while she drives and turns pages,
+  but not past a reload or a change of highway.
+
 ## Limits
 
 - **Tabs share one highway.** Taking another in one tab moves them all, and drops a half-typed guess.
@@ -79,18 +90,32 @@ doesn't panic, is only tested.
    (`judge`). The page's wording of that reason is only tested.
 6. **A sign counts as read exactly when her notes have its own name at its own place.** Writing that
    name reads that sign and no other, and no writing makes her forget one (`has_read`, `write`).
-7. **A year is recovered exactly when she has read the family's sign of that year**
-   (`has_recovered`, `recovered_years`). The history is complete exactly when all sixty are
-   (`is_complete`), and until then there's always a lead (`there_is_always_a_lead`). What a lead
-   says is only tested.
+7. **A year is recovered exactly when she has read the family's sign of that year, or dated its
+   photograph** (`has_recovered`, `recovered_years`). The history is complete exactly when she has
+   read their six signs (`is_complete`), and until then there's always a lead
+   (`there_is_always_a_lead`). What a lead says is only tested.
 8. **The sign that's chosen to light in a recovered year is the one that hung there then,** and none
    is chosen in any other year (`lit_sign`). Its letters are just the surviving ones until you've
    read it (`known_letters`).
+9. **Each photograph is of three standing buildings, at least one open, that no other year shows the
+   same way** (`Highway`, `front_in`). That each highway's box has the best view of every year that
+   has one, and is out of order, is only tested.
+10. **A photograph's true year is never ruled out, no other is ever accepted, and reading every sign
+    on its three walls leaves just that year** (`judge` in rules/dates.stet). A year is refused
+    exactly when one of the three rules rules it out, and the count is of the years that they leave,
+    whichever she entered. Those rules use nothing of an unread sign but its emblem. A refusal cites
+    only signs that she has read, and is true of them. Turning what she types into a year, and a
+    verdict into words, are only tested.
+11. **A photograph counts as dated exactly when her notes have its own year at its own place in the
+    box.** Saving a date dates no other photograph, forgets none and reads no sign (`date`,
+    `dated_photographs`).
+12. **The chart is given a bar for each sign that she has read, and for no other,** with that sign's
+    own record, and marked as the family's exactly when it's theirs (`bars_of`).
 
-The compiler also checks that only the journal's three changes can save anything (app.stet), and
-that it can only be asked to write a name that was judged right (`Confirmed`). That the name judged
-is the one that she typed, and that those changes do their own jobs and no more, are only tested. No
-claim covers what's drawn.
+The compiler also checks that only the journal's four changes can save anything (app.stet), and
+that it can only be asked to write a name or a year that was judged right (`Confirmed`, `Dated`).
+That what's judged is what she typed, and that those changes do their own jobs and no more, are only
+tested. No claim covers what's drawn.
 
 Checked as it runs: that a sign which the page asks about exists, and that a save can be read. One
 that can't is set aside, and she starts afresh.
@@ -107,6 +132,10 @@ that can't is set aside, and she starts afresh.
   no other building, though it may fit another coat on the same wall.
 - The years and businesses that the story names agree with the road, and the register's entry is
   from a year when the motel was open and the interstate wasn't.
+- Each shoebox has the photographs that a plain search finds, in the order that was first released,
+  which is neither oldest nor newest first.
+- With a random set of signs read, each photograph's verdict on each year matches a plain model. No
+  refusal has a figure in it, or the name of an unread sign.
 
 These run as native code. `stet test --js site/src/rules` runs them as the page's JavaScript.
 
@@ -117,22 +146,31 @@ shows the right names, years and leads, each of the sixty nights lights the righ
 whole trail can be followed to its end but not cut short. Notes that the first release saved still
 count. The tests also cover wrong guesses, interrupted drives and zooms, the keys as the focus moves
 round the page, two tabs, damaged saves, and that a whole sign shows in windows of 42 shapes.
+
+Mostly on Highway 54: that each snapshot has its roofs, emblems and boards, each bar and pin lies on
+its years, dates are saved by highway, and a photograph's night doesn't give the family away. A
+photograph can be dated by keyboard alone, and shows with the whole chart in windows of four shapes,
+down to 360 by 640.
+
 How the drawings look was only checked by eye.
 
 ## The code
 
 | In site/src | |
 |-|-|
-| rules/ | The simulation, weathering, notes, story and leads. It has no vars or views, and holds all the proofs. Start at highway.stet. |
-| scene/ | The SVG: landscape, roofs, paint, neon, and an alphabet of single strokes. |
+| rules/ | The simulation, weathering, notes, story, leads and photographs. It has no vars or views, and holds all the proofs. Start at highway.stet. |
+| scene/ | The SVG: landscape, roofs, paint, neon, snapshots, and an alphabet of single strokes. |
 | panels/, notebook/ | The dashboard and the notebook. |
-| journal, trip, lens, night, guessing | The page's state. |
+| journal, trip, lens, night, guessing, dating | The page's state. |
 
 Saved notes name a sign by its place and its name. So a change to the simulation, or to the order of
 its random draws, makes new highways on which old notes count for nothing. Use only the draws that Stet
 promises to keep between versions, as rules/draws.stet does. If the fingerprints in
-rules/highway.tests stop matching, mend the code and leave them as they are.
+rules/highway.tests stop matching, mend the code and leave them as they are. A saved date names a
+photograph by its place in the box, so the same goes for the one in rules/photographs.tests.
 
 Of Stet's parts, it uses the look, zoomable, tabs, dialog, combobox, shortcuts and icons. It leaves
-extra/data_table, since the directory is a page of names to press, with no columns to sort, and
-toasts, since a verdict belongs beside the letters that it's about.
+extra/data_table, since the directory is a page of names to press and the chart is bars on a scale,
+with no columns to sort, and toasts, since a verdict belongs beside what it's about. It leaves
+tooltips, since a bar's record has to stay open on a phone, with its button, and panes, since a
+photograph and the chart fit on one page with no divider to drag.
