@@ -30,6 +30,12 @@ fn percent(years: Int) -> F64 { 100.0 * F64(years) / F64(last_year - first_year 
 
 fn middle_of(year: Int) -> F64 { percent(year - first_year) + percent(1) / 2.0 }
 
+// In a short window the record would be just out of sight, under the chart.
+fn choose(place: Place) {
+  @chosen = place
+  Window.scroll_into_view("bar-record")
+}
+
 fn go_to(place: Place) {
   night.end()
   trip.drive_to(place.lot)
@@ -99,7 +105,7 @@ view SignBar(bar: Bar) {
       name="bar"
       aria-label={if bar.is_family { "{label}, the family's" } else { label }}
       checked={@chosen == bar.place}
-      on.change={@chosen = bar.place}
+      on.change={choose(bar.place)}
       on.keydown={keys.keep_arrows(event)}
     />
     <span><Icon name={emblem(stay.business.trade)}/></span>
@@ -109,7 +115,7 @@ view SignBar(bar: Bar) {
 view Record() {
   picked = @bars.first_where(bar => bar.place == @chosen)
 
-  <div class="entry">
+  <div id="bar-record" class="entry">
     <p role="status">
       if picked is some(bar) {
         <strong>{in_title_case(bar.stay.business.name)}</strong>

@@ -88,6 +88,9 @@ test "a photograph and the whole chart are in sight together, and the box keeps 
   expect [".snapshot", ".clipped form", ".miles"].all(part => is_in_sight(tab, part, height))
   expect ["html", ".leaf", "[role=tablist]"].all(part => not tab.overflows_horizontally(css(part)))
 
+  tab.click(css(".mile:first-child .bar:first-child input"))
+  expect [".snapshot", ".miles", ".entry"].all(part => is_in_sight(tab, part, height))
+
   tab.click("Shoebox")
   expect is_in_sight(tab, "#photograph-16", height)
   expect ["html", ".leaf"].all(part => not tab.overflows_horizontally(css(part)))
