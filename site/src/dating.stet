@@ -45,4 +45,5 @@ pub fn offer() {
   index = @clipped else return
   @told = judge(journal.road, journal.notebook, journal.road.shoebox[index], @entered)
   journal.date(confirm(journal.road, journal.notebook, index, @entered) else return)
+  enter("")
 }

@@ -37,6 +37,7 @@ test "she reads two signs and dates a photograph" {
   expect try_year(tab, "1939") == "That recovers 1939. 1 of 10 photographs dated."
   expect tab.texts(css(".clipped h3")) == ["No. 2 · 1939, miles 5–7"]
   expect tab.count(css(".bar")) == 2 and tab.count(css(".mark")) == 1
+  expect tab.count(css(".ruler")) == 0
 
   tab.click("Relight 1939 at mile 6")
   expect tab.texts(css(".relighting h2")) == ["1939"]
