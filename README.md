@@ -20,6 +20,10 @@ It's written in Stet, whose pages are experimental. It has only been tried in Ch
   to the next. A roof tells you what a building was first put up for.
 - **The chart** has a bar for each sign that you've read. Choose one for its record, or to go back to
   its coat of paint.
+- **Follow a business that moved** by choosing any of its bars. Its other bars get a dashed frame, a
+  curved arrow shows each move, and its career appears under the record. Press a place there to
+  choose that bar. By keyboard, the arrows choose a bar, Tab goes on past "Go to this coat" to the
+  places, and Enter or Space presses one.
 - **The shoebox** has undated photographs. Clip one to the chart, find its three roofs, and read
   those walls until your notes leave just one year.
 - **Relight** any year in which you've placed the family, or whose photograph you've dated. A sign
@@ -60,6 +64,25 @@ The ticket left these open:
   dates a photograph by itself.
 - The clipped photograph, its typed year and the chosen bar last while she drives and turns pages,
   but not past a reload or a change of highway.
+
+## Careers
+
+A career lists the places where one business hung its sign, oldest first, each with its mile and
+years, and then the years that those add up to, counting each place's first and last. It's the same
+from any of its bars, with the chosen place marked. A business goes by its name and trade, never by
+its owner or by being the family's. One that never moved has no career and no line.
+
+Pressing a place only chooses its bar. The car, her notes, and a clipped photograph with its typed
+year and verdict all stay as they are.
+
+The ticket's cases have every sign read. Before then, the chart still gives away nothing of an unread
+sign, so:
+
+- A career lists and adds up only the places that she has read. Until she has read the whole highway,
+  its total says "from the signs that you've read", whether or not a place is missing.
+- A move has a line only once she has read both its ends. No line skips an unread place.
+- A career appears once one of its records says "Moved", even if that's its only place so far. If she
+  has read only a business's last sign, it looks like one that never moved.
 
 ## Limits
 
