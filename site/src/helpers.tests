@@ -79,3 +79,9 @@ pub fn are_just(tab: BrowserTab, kind: Str, listed: [Text]) -> Bool {
   tab.count(css(kind)) == listed.size
     and (listed.is_empty() or tab.count(css(listed.join(","))) == listed.size)
 }
+
+pub fn is_in_sight(tab: BrowserTab, selector: Str, height: Int) -> Bool {
+  (box, leaf) = (tab.bounding_box(css(selector)), tab.bounding_box(css(".leaf")))
+  box.y >= max(leaf.y, 0.0) - 1.0
+    and box.y + box.height <= min(leaf.y + leaf.height, F64(height)) + 1.0
+}

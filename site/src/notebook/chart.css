@@ -39,6 +39,14 @@
 .entry p { margin: 0; font: 0.88rem/1.35 var(--font-heading) }
 .entry button { flex: none }
 
+.career ol { display: grid; grid-template-columns: repeat(auto-fill, minmax(5.2rem, 1fr)); gap: 0.35rem; margin: 0.15rem 0 0; padding: 0; list-style: none }
+.career li { margin: 0 }
+.career button { display: block; width: 100%; height: auto; min-height: 2.5rem; padding: 0.25rem 0; font-size: 0.78rem; font-weight: 400; line-height: 1.25 }
+.career strong { display: block }
+.career [aria-current="true"] { background: #2a211d; color: #fffdf5 }
+.career [aria-current="true"] strong { text-decoration: underline }
+.career p { margin: 0; padding-block: 0.3rem; font: 0.88rem/1.35 var(--font-heading) }
+
 /* A line down the chart follows the year that she types. */
 .overlay { position: absolute; inset: 0 0 0 var(--margin); z-index: 1; pointer-events: none }
 .ruler { position: absolute; inset-block: 0; border-left: 2px dotted #27507a; translate: -50% }

@@ -7,6 +7,7 @@ import ../lens
 import ../night
 import ../rules/bars { Bar, bars_of }
 import ../rules/building { first_year, last_year }
+import ../rules/careers { Career, career_of }
 import ../rules/records { in_title_case }
 import ../rules/simulation { Place }
 import ../scene/architecture { Shell }
@@ -18,6 +19,9 @@ live bars = bars_of(journal.road, journal.notebook)
 
 // This is kept here, so that it's still chosen when she turns back to the chart.
 var chosen: Place? = none
+
+live picked = @bars.first_where(bar => bar.place == @chosen)
+live followed = if @picked is some(bar) { career_of(@bars, bar.stay.business) } else { none }
 
 task forget_with_the_road {
   restart on journal.road.number
@@ -36,6 +40,15 @@ fn choose(place: Place) {
   Window.scroll_into_view("bar-record")
 }
 
+// A career is brought into sight too, but never so far that the chart goes out of it. Under a
+// photograph, a phone has room for just its first row.
+fn choose_on_chart(place: Place) {
+  choose(place)
+  if @followed is none { return }
+  Window.scroll_into_view(if dating.clipped is none { "career" } else { "career-place-0" })
+  Window.scroll_into_view("miles")
+}
+
 fn go_to(place: Place) {
   night.end()
   trip.drive_to(place.lot)
@@ -52,11 +65,14 @@ pub view ChartPage() {
 }
 
 view Chart() {
+  // Choosing a bar, or following its business, changes nothing in her notes.
+  claim never uses Storage.set
+
   <section class="chart" aria-label="Chart">
     <div class="decades" aria-hidden="true">
       for year in first_year..=last_year by 10 { <span>"{year}"</span> }
     </div>
-    <div class="miles" role="radiogroup" aria-label="Signs that you've read">
+    <div id="miles" class="miles" role="radiogroup" aria-label="Signs that you've read">
       for lot, building in journal.road.buildings key lot {
         <div class="mile">
           <b>"{lot + 1}"</b>
@@ -84,6 +100,7 @@ view Chart() {
       }
     </div>
     <Record/>
+    if @followed is some(career) { <CareerPlaces career={career}/> }
   </section>
 }
 
@@ -105,7 +122,7 @@ view SignBar(bar: Bar) {
       name="bar"
       aria-label={if bar.is_family { "{label}, the family's" } else { label }}
       checked={@chosen == bar.place}
-      on.change={choose(bar.place)}
+      on.change={choose_on_chart(bar.place)}
       on.keydown={keys.keep_arrows(event)}
     />
     <span><Icon name={emblem(stay.business.trade)}/></span>
@@ -113,11 +130,9 @@ view SignBar(bar: Bar) {
 }
 
 view Record() {
-  picked = @bars.first_where(bar => bar.place == @chosen)
-
   <div id="bar-record" class="entry">
     <p role="status">
-      if picked is some(bar) {
+      if @picked is some(bar) {
         <strong>{in_title_case(bar.stay.business.name)}</strong>
         ", mile {bar.place.lot + 1}. {bar.stay.owner}, {records.years(bar.stay)}. "
         {records.fate(bar.stay, journal.road.bypass_year)}
@@ -127,8 +142,28 @@ view Record() {
         "Choose a bar for its record. The family's are dark green, and a red pin is a dated photograph."
       }
     </p>
-    if picked is some(bar) {
+    if @picked is some(bar) {
       <button class="small" on.click={go_to(bar.place)}>"Go to this coat"</button>
     }
   </div>
+}
+
+// The total's wording goes by the whole highway, so it doesn't hint at whose an unread sign is.
+view CareerPlaces(career: Career) {
+  <section id="career" class="career" aria-label="Career">
+    <ol>
+      for i, bar in career.bars {
+        <li id="career-place-{i}">
+          <button aria-current={@chosen == bar.place} on.click={choose(bar.place)}>
+            <strong>"Mile {bar.place.lot + 1}"</strong>
+            " {records.years(bar.stay)}"
+          </button>
+        </li>
+      }
+    </ol>
+    <p>
+      "{career.years.with_noun("year", "years")} in all"
+      if @bars.size < journal.road.places().size { ", from the signs that you've read" }
+    </p>
+  </section>
 }

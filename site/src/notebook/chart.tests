@@ -1,5 +1,7 @@
 import test_tabs { BrowserTab, css, wait }
-import ../helpers { read_sign, resume, rubbing, set_out, take_highway }
+import ../helpers {
+  clip_photograph, is_in_sight, read_sign, resume, rubbing, set_out, take_highway, try_year,
+}
 import ../rules/highway { Highway }
 
 with test_tabs
@@ -90,4 +92,128 @@ test "a dated photograph is marked at its year, across its three miles" {
   expect (1930.0 + 60.0 * (mark.x + mark.width / 2.0 - rows[0].x) / rows[0].width).floor() == 1939.0
   expect rows.find_where(row => row.overlaps(mark)) == 4
   expect rows.count(row => row.overlaps(mark)) == 3
+}
+
+fn full_chart(number: Int) -> BrowserTab {
+  road = Highway(number)
+  open_chart(road, road.places())
+}
+
+fn career_shown(tab: BrowserTab) -> Text { tab.texts(css(".career :is(li, p)")).join("; ") }
+
+fn marked(tab: BrowserTab) -> List<Text> { tab.texts(css(".career [aria-current=true] strong")) }
+
+test "pressing a place in a career chooses its bar, and leaves the car and her notes alone" {
+  tab = full_chart(54)
+  saved = tab.stored(:local, "glovebox")
+  whole = "Mile 5 1933–1939; Mile 4 1940–1944; Mile 8 1945–1967; 35 years in all"
+  tab.click("Mirage Garage, mile 4, 1940–1944")
+  expect career_shown(tab) == whole and marked(tab) == ["Mile 4"]
+
+  tab.click("Mile 8 1945–1967")
+  wait(4s)
+  expect record(tab) == "Mirage Garage, mile 8. Otis Yazzie, 1945–1967. Starved by the interstate."
+  expect career_shown(tab) == whole and marked(tab) == ["Mile 8"]
+  expect tab.is_checked("Mirage Garage, mile 8, 1945–1967")
+  expect tab.texts(css(".wheel h2")) == ["Mile 1"]
+
+  tab.click("Go to this coat")
+  wait(4s)
+  expect rubbing(tab) == "MIRAGE GARAGE"
+  expect tab.count(css("[data-lot='7'] .studied ~ .coat")) == 2
+  expect tab.attribute(css("[aria-current=location]"), "aria-label") == "Mile 8"
+  expect saved is not none and tab.stored(:local, "glovebox") == saved
+}
+
+test "the family's businesses aren't all one" {
+  tab = full_chart(54)
+  tab.click("Rainbow Pies, mile 9, 1946–1951, the family's")
+  expect career_shown(tab) == "Mile 6 1937–1945; Mile 9 1946–1951; 15 years in all"
+}
+
+test "a business that never moved has no career, though its owner kept one that did" {
+  tab = full_chart(54)
+  tab.click("Sunrise Grocery, mile 5, 1947–1951")
+  expect career_shown(tab) == "Mile 5 1947–1951; Mile 9 1952–1975; 29 years in all"
+  expect record(tab).contains("Ida Ortega")
+  tab.click(css("[aria-label^='Yucca Tires, mile 6']"))
+  expect record(tab).contains("Ida Ortega") and tab.count(css(".career")) == 0
+}
+
+test "a place that was kept for one year counts as one" {
+  tab = full_chart(7)
+  tab.click("Cactus Lounge, mile 3, 1989")
+  expect career_shown(tab) == "Mile 8 1985–1988; Mile 3 1989; 5 years in all"
+}
+
+test "a career can be followed by keyboard, and a clipped photograph keeps its year and verdict" {
+  set_time_limit(60s)
+  road = Highway(54)
+  tab = resume(road, road.places())
+  clip_photograph(tab, road, 1939)
+  refusal = try_year(tab, "1950")
+  for key in ["tab", "tab"] { tab.press(key) }
+  lounge = road.places().find_where(it => it.lot == 3 and road.layer(it).stay.first == 1945)
+  for _ in 0..(lounge else panic("no such sign")) { tab.press("right") }
+
+  expect record(tab).starts_with("Wayside Lounge, mile 4.")
+  expect career_shown(tab) == "Mile 9 1937–1944; Mile 4 1945–1950; 14 years in all"
+  for key in ["tab", "tab", "enter"] { tab.press(key) }
+
+  expect record(tab).starts_with("Wayside Lounge, mile 9.") and tab.is_focused("Mile 9 1937–1944")
+  for key in ["tab", "space"] { tab.press(key) }
+
+  expect marked(tab) == ["Mile 4"] and tab.is_focused("Mile 4 1945–1950")
+  expect tab.is_visible("No. 2 · Undated") and tab.value("Year of the photograph") == "1950"
+  expect tab.texts(css(".clipped .refused")) == [refusal]
+  expect tab.texts(css(".wheel h2")) == ["Mile 1"]
+}
+
+test "a career grows as another tab reads its signs, and goes with the highway" {
+  set_time_limit(60s)
+  tab = open_chart(Highway(54), two_signs)
+  tab.click("Mirage Garage, mile 5, 1933–1939")
+  expect career_shown(tab) == "Mile 5 1933–1939; 7 years in all, from the signs that you've read"
+
+  tab.focus("Mile 5 1933–1939")
+  other = resume(Highway(54), Highway(54).places().filter(place => place.lot != 3))
+  expect career_shown(tab)
+    == "Mile 5 1933–1939; Mile 8 1945–1967; 30 years in all, from the signs that you've read"
+  expect tab.is_focused("Mile 5 1933–1939")
+
+  take_highway(other, "43")
+  expect tab.count(css(".career")) == 0
+}
+
+test "on a phone, each place of the longest career can be read and pressed under the chart" {
+  set_time_limit(120s)
+  tab = full_chart(864)
+  tab.resize(360, 640)
+  tab.click("Midway Service, mile 1, 1943–1971")
+  places = [
+    "Mile 2 1933–1936", "Mile 4 1937–1942", "Mile 1 1943–1971",
+    "Mile 9 1972–1983", "Mile 10 1984–1987", "Mile 8 1988–1989",
+  ]
+  expect career_shown(tab) == "{places.join("; ")}; 57 years in all"
+  expect [".miles", ".entry", ".career"].all(part => is_in_sight(tab, part, 640))
+  for place in places {
+    box = tab.bounding_box(place)
+    expect box.width >= 80.0 and box.height >= 40.0 and not tab.overflows_horizontally(place)
+    tab.click(place)
+    expect tab.texts(css(".career [aria-current=true]")) == [place]
+    expect ["html", ".leaf"].all(part => not tab.overflows_horizontally(css(part)))
+  }
+}
+
+test "a career doesn't push the chart or a clipped photograph out of sight" {
+  set_time_limit(120s)
+  road = Highway(864)
+  (width, height) = each((360, 640), (740, 360), (960, 700))
+  tab = resume(road, road.places())
+  tab.resize(width, height)
+  clip_photograph(tab, road, road.shoebox[0].year)
+  tab.click("Midway Service, mile 1, 1943–1971")
+  for part in [".snapshot", ".miles", ".entry", "#career-place-0 strong"] {
+    expect is_in_sight(tab, part, height)
+  }
 }

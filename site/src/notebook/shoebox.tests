@@ -1,5 +1,5 @@
 import test_tabs { BrowserTab, css, wait }
-import ../helpers { clip_photograph, index_of, resume, set_out, try_year }
+import ../helpers { clip_photograph, index_of, is_in_sight, resume, set_out, try_year }
 import ../rules/highway { Highway }
 import ../scene/roofs
 
@@ -68,12 +68,6 @@ test "only a photograph whose saved date matches it shows its year and miles" {
   expect tab.texts(css(".shoebox h3")).filter(title => not title.ends_with("Undated"))
     == ["No. {right + 1} · 1939, miles 5–7"]
   expect tab.texts(css(".progress p span")) == ["0 of 34 signs read", "1 of 60 years recovered"]
-}
-
-fn is_in_sight(tab: BrowserTab, selector: Str, height: Int) -> Bool {
-  (box, leaf) = (tab.bounding_box(css(selector)), tab.bounding_box(css(".leaf")))
-  box.y >= max(leaf.y, 0.0) - 1.0
-    and box.y + box.height <= min(leaf.y + leaf.height, F64(height)) + 1.0
 }
 
 // Highway 637 has the largest box.
