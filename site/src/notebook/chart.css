@@ -35,6 +35,12 @@
 .brief span { box-shadow: 0 0 0 1px #8a6424 }
 .brief input { z-index: 5; left: calc(50% - 0.5rem); width: 1rem }
 
+/* The chosen business's other bars. Only the frame is raised, so a pin still shows on them. */
+.picked-out::after {
+  content: ""; position: absolute; inset: -2px min(-2px, 50% - 0.6rem); z-index: 4; border: 2px solid #fffdf5; border-radius: 4px;
+  outline: 2px dashed #2a211d; outline-offset: -2px; pointer-events: none;
+}
+
 .entry { display: flex; align-items: start; justify-content: space-between; gap: 0.5rem; min-height: 3.6rem; margin-top: 0.6rem }
 .entry p { margin: 0; font: 0.88rem/1.35 var(--font-heading) }
 .entry button { flex: none }
@@ -58,3 +64,11 @@
 }
 
 .mark::before { content: ""; position: absolute; top: -3px; left: -2px; width: 6px; height: 6px; border-radius: 50%; background: inherit }
+
+/* A move is an arrow over the bars, edged in white to show on the family's too. */
+.moves { z-index: 6 }
+.move { position: absolute; top: 0; width: 0.125rem; height: 100%; overflow: visible; translate: -50% }
+.move path { fill: none; stroke: #fffdf5; stroke-width: 2; stroke-linejoin: round }
+.move .halo { stroke-width: 4.5 }
+.move .curve { stroke: #2a211d }
+.move .head { fill: #2a211d; paint-order: stroke }

@@ -7,7 +7,7 @@ import ../lens
 import ../night
 import ../rules/bars { Bar, bars_of }
 import ../rules/building { first_year, last_year }
-import ../rules/careers { Career, career_of }
+import ../rules/careers { Career, Move, career_of }
 import ../rules/records { in_title_case }
 import ../rules/simulation { Place }
 import ../scene/architecture { Shell }
@@ -98,6 +98,11 @@ view Chart() {
       if dating.entered is some(year) {
         <div class="overlay"><i class="ruler" style.left="{middle_of(year)}%"></i></div>
       }
+      if @followed is some(career) {
+        <div class="overlay moves">
+          for move in career.moves key move.from.place { <MoveLine move={move}/> }
+        </div>
+      }
     </div>
     <Record/>
     if @followed is some(career) { <CareerPlaces career={career}/> }
@@ -109,10 +114,12 @@ view SignBar(bar: Bar) {
   stay = bar.stay
   years = stay.last - stay.first + 1
   label = "{in_title_case(stay.business.name)}, mile {bar.place.lot + 1}, {records.years(stay)}"
+  is_picked_out = @chosen != bar.place and @followed?.bars.has(bar) == true
 
   <label
     class="bar"
     class.family={bar.is_family}
+    class.picked-out={is_picked_out}
     class.brief={years < 4}
     style.left="{percent(stay.first - first_year)}%"
     style.width="{percent(years)}%"
@@ -121,12 +128,36 @@ view SignBar(bar: Bar) {
       type="radio"
       name="bar"
       aria-label={if bar.is_family { "{label}, the family's" } else { label }}
+      aria-description={
+        if is_picked_out { some("The same business as the chosen bar") } else { none }
+      }
       checked={@chosen == bar.place}
       on.change={choose_on_chart(bar.place)}
       on.keydown={keys.keep_arrows(event)}
     />
     <span><Icon name={emblem(stay.business.trade)}/></span>
   </label>
+}
+
+// One bar ends just where the next begins, so a straight line would be upright, like a pin. This
+// swings out of the one and back into the other. Each row is 26 units tall.
+view MoveLine(move: Move) {
+  (from, to) = (move.from.place.lot, move.to.place.lot)
+  (start, end) = (26 * from + 13, 26 * to + 13)
+  curve = "M0 {start} C30 {start} -36 {end} -7 {end}"
+
+  <svg
+    class="move"
+    viewBox="-1 0 2 {26 * journal.road.buildings.size}"
+    preserveAspectRatio="none"
+    role="img"
+    aria-label="Moved from mile {from + 1} to mile {to + 1}"
+    style.left="{percent(move.to.stay.first - first_year)}%"
+  >
+    <path class="halo" d={curve}/>
+    <path class="curve" d={curve}/>
+    <path class="head" d="M0 {end} l-8 -5 v10 z"/>
+  </svg>
 }
 
 view Record() {

@@ -1,6 +1,7 @@
 import test_tabs { BrowserTab, css, wait }
 import ../helpers {
-  clip_photograph, is_in_sight, read_sign, resume, rubbing, set_out, take_highway, try_year,
+  are_just, clip_photograph, is_in_sight, read_sign, resume, rubbing, set_out, take_highway,
+  try_year,
 }
 import ../rules/highway { Highway }
 
@@ -103,18 +104,31 @@ fn career_shown(tab: BrowserTab) -> Text { tab.texts(css(".career :is(li, p)")).
 
 fn marked(tab: BrowserTab) -> List<Text> { tab.texts(css(".career [aria-current=true] strong")) }
 
+fn lines(tab: BrowserTab) -> List<Text> {
+  List.filled_by(tab.count(css(".move")), i => tab.name_of(css(".move:nth-child({i + 1})")))
+}
+
+// Whether the bars that are picked out are just this business's at these miles.
+fn picks_out(tab: BrowserTab, name: Str, miles: [Int]) -> Bool {
+  listed = miles.map(mile => ".picked-out [aria-description][aria-label^='{name}, mile {mile},']")
+  are_just(tab, ".picked-out", listed)
+}
+
 test "pressing a place in a career chooses its bar, and leaves the car and her notes alone" {
   tab = full_chart(54)
   saved = tab.stored(:local, "glovebox")
   whole = "Mile 5 1933–1939; Mile 4 1940–1944; Mile 8 1945–1967; 35 years in all"
   tab.click("Mirage Garage, mile 4, 1940–1944")
   expect career_shown(tab) == whole and marked(tab) == ["Mile 4"]
+  expect lines(tab) == ["Moved from mile 5 to mile 4", "Moved from mile 4 to mile 8"]
+  expect picks_out(tab, "Mirage Garage", [5, 8])
 
   tab.click("Mile 8 1945–1967")
   wait(4s)
   expect record(tab) == "Mirage Garage, mile 8. Otis Yazzie, 1945–1967. Starved by the interstate."
   expect career_shown(tab) == whole and marked(tab) == ["Mile 8"]
   expect tab.is_checked("Mirage Garage, mile 8, 1945–1967")
+  expect lines(tab).size == 2 and picks_out(tab, "Mirage Garage", [5, 4])
   expect tab.texts(css(".wheel h2")) == ["Mile 1"]
 
   tab.click("Go to this coat")
@@ -129,15 +143,18 @@ test "the family's businesses aren't all one" {
   tab = full_chart(54)
   tab.click("Rainbow Pies, mile 9, 1946–1951, the family's")
   expect career_shown(tab) == "Mile 6 1937–1945; Mile 9 1946–1951; 15 years in all"
+  expect lines(tab) == ["Moved from mile 6 to mile 9"] and picks_out(tab, "Rainbow Pies", [6])
+  expect tab.count(css(".family [aria-label^='Rainbow Pies']")) == 2
+  expect tab.count(css(".bar.family")) == 6
 }
 
 test "a business that never moved has no career, though its owner kept one that did" {
   tab = full_chart(54)
   tab.click("Sunrise Grocery, mile 5, 1947–1951")
   expect career_shown(tab) == "Mile 5 1947–1951; Mile 9 1952–1975; 29 years in all"
-  expect record(tab).contains("Ida Ortega")
+  expect record(tab).contains("Ida Ortega") and lines(tab) == ["Moved from mile 5 to mile 9"]
   tab.click(css("[aria-label^='Yucca Tires, mile 6']"))
-  expect record(tab).contains("Ida Ortega") and tab.count(css(".career")) == 0
+  expect record(tab).contains("Ida Ortega") and tab.count(css(".career, .move, .picked-out")) == 0
 }
 
 test "a place that was kept for one year counts as one" {
@@ -174,15 +191,17 @@ test "a career grows as another tab reads its signs, and goes with the highway" 
   tab = open_chart(Highway(54), two_signs)
   tab.click("Mirage Garage, mile 5, 1933–1939")
   expect career_shown(tab) == "Mile 5 1933–1939; 7 years in all, from the signs that you've read"
+  expect lines(tab).is_empty() and picks_out(tab, "Mirage Garage", [])
 
   tab.focus("Mile 5 1933–1939")
   other = resume(Highway(54), Highway(54).places().filter(place => place.lot != 3))
   expect career_shown(tab)
     == "Mile 5 1933–1939; Mile 8 1945–1967; 30 years in all, from the signs that you've read"
   expect tab.is_focused("Mile 5 1933–1939")
+  expect lines(tab).is_empty() and picks_out(tab, "Mirage Garage", [8])
 
   take_highway(other, "43")
-  expect tab.count(css(".career")) == 0
+  expect tab.count(css(".career, .move, .picked-out")) == 0
 }
 
 test "on a phone, each place of the longest career can be read and pressed under the chart" {
@@ -215,5 +234,28 @@ test "a career doesn't push the chart or a clipped photograph out of sight" {
   tab.click("Midway Service, mile 1, 1943–1971")
   for part in [".snapshot", ".miles", ".entry", "#career-place-0 strong"] {
     expect is_in_sight(tab, part, height)
+  }
+}
+
+fn is_near(a: F64, b: F64) -> Bool { (a - b).abs() <= 1.5 }
+
+test "each line runs from the end of one bar to the start of the next" {
+  set_time_limit(120s)
+  tab = full_chart(864)
+  (width, height) = each((360, 640), (1024, 1366))
+  tab.resize(width, height)
+  tab.click("Midway Service, mile 9, 1972–1983")
+  boxes = [2, 4, 1, 9, 10, 8].map(
+    mile => tab.bounding_box(css(".bar:has([aria-label^='Midway Service, mile {mile},'])"))
+  )
+  (origins, heads) = (tab.bounding_boxes(css(".move")), tab.bounding_boxes(css(".move .head")))
+  curves = tab.bounding_boxes(css(".move .curve"))
+  expect curves.size == 5
+  for i, curve in curves {
+    (from, to, head) = (boxes[i], boxes[i + 1], heads[i])
+    (start, end) = (from.y + from.height / 2.0, to.y + to.height / 2.0)
+    expect is_near(origins[i].x + origins[i].width / 2.0, from.x + from.width)
+    expect is_near(curve.y, min(start, end)) and is_near(curve.y + curve.height, max(start, end))
+    expect is_near(head.x + head.width, to.x) and is_near(head.y + head.height / 2.0, end)
   }
 }
