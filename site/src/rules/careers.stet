@@ -4,6 +4,7 @@ import ./bars { Bar, bars_of }
 import ./directory { Business }
 import ./highway { Highway }
 import ./notes { Notes }
+import ./simulation { Place }
 
 pub data Move { from: Bar, to: Bar }
 pub data Career { bars: List<Bar>, moves: List<Move>, years: Int }
@@ -31,11 +32,31 @@ pub fn career_of(bars: [Bar], business: Business) -> Career? {
   }
 }
 
+// It left the one place for the other's mile, and reopened there the next year.
+spec fn was_made(move: Move) -> Bool {
+  move.from.stay.ending == :moved(move.to.place.lot)
+    and move.from.stay.last + 1 == move.to.stay.first
+}
+
 // Two bars that are neighbors in a career may have an unread place between them.
 fn moves_among(own: [Bar]) -> List<Move> {
+  claim every move: Move {
+    result.has(move) == (own.has(move.from) and own.has(move.to) and was_made(move))
+  }
+
   var moves = List<Move>()
-  for from in own {
-    for to in own {
+  for i, from in own {
+    invariant every move: Move {
+      moves.has(move) == (own[..i].has(move.from) and own.has(move.to) and was_made(move))
+    }
+
+    spec earlier = moves
+    for j, to in own {
+      invariant every move: Move {
+        moves.has(move)
+          == (earlier.has(move) or (move.from == from and own[..j].has(move.to) and was_made(move)))
+      }
+
       if from.stay.ending == :moved(to.place.lot) and to.stay.first == from.stay.last + 1 {
         moves.push(Move { from, to })
       }
@@ -57,13 +78,18 @@ pub proof fn a_career_is_true(road: Highway, notes: Notes, business: Business, c
       and bar.stay.business == business
   }
 
-  // A line joins two of its places just if it left the one for the other, and reopened the next
-  // year.
+  // None of its signs that she has read is left out.
+  claim every place: Place {
+    if road.has(place)
+        and notes.has_read(road, place)
+        and road.layer(place).stay.business == business {
+      any bar in career.bars { bar.place == place }
+    }
+  }
+
+  // A line joins two of its places exactly when it made that move.
   claim every move: Move {
     career.moves.has(move)
-      == (career.bars.has(move.from)
-        and career.bars.has(move.to)
-        and move.from.stay.ending == :moved(move.to.place.lot)
-        and move.from.stay.last + 1 == move.to.stay.first)
+      == (career.bars.has(move.from) and career.bars.has(move.to) and was_made(move))
   }
 }

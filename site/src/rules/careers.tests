@@ -1,5 +1,4 @@
 import ./records
-import ./simulation { Place }
 
 fn having_read(road: Highway, signs: [Place]) -> List<Bar> {
   var notes = Notes {}
