@@ -107,6 +107,7 @@ pub fn judge(road: Highway, notes: Notes, photograph: Photograph, entered: Year?
       not allows(road, notes, photograph, other)
     }
   } by {
+    // Any other year differs on one of the three walls, and that wall rules it out.
     walls_tell(road, notes, photograph, other)
   }
 
