@@ -75,6 +75,9 @@ its owner or by being the family's. One that never moved has no career and no li
 Pressing a place only chooses its bar. The car, her notes, and a clipped photograph with its typed
 year and verdict all stay as they are.
 
+Choosing a bar scrolls its career into sight, as far as the chart can stay in sight too. With a
+photograph clipped it scrolls only to the career's first row, to leave room for the photograph.
+
 The ticket's cases have every sign read. Before then, the chart still gives away nothing of an unread
 sign, so:
 
@@ -134,11 +137,18 @@ doesn't panic, is only tested.
     `dated_photographs`).
 12. **The chart is given a bar for each sign that she has read, and for no other,** with that sign's
     own record, and marked as the family's exactly when it's theirs (`bars_of`).
+13. **A career has just the signs that she has read with that business's name and trade,** oldest
+    first, with their true miles and years, and its total is the sum of those years. There's a career
+    exactly when one of them records a move. Two of its places are given a line exactly when the
+    business left the one for the other's mile, and opened there the next year (`career_of`,
+    `a_career_is_true`). That two businesses never share a name, and that the page follows the chosen
+    bar's business, are only tested.
 
 The compiler also checks that only the journal's four changes can save anything (app.stet), and
 that it can only be asked to write a name or a year that was judged right (`Confirmed`, `Dated`).
 That what's judged is what she typed, and that those changes do their own jobs and no more, are only
-tested. No claim covers what's drawn.
+tested. It checks too that choosing a bar or a place in a career saves nothing (`Chart`). No claim
+covers what's drawn.
 
 Checked as it runs: that a sign which the page asks about exists, and that a save can be read. One
 that can't is set aside, and she starts afresh.
@@ -159,6 +169,8 @@ that can't is set aside, and she starts afresh.
   which is neither oldest nor newest first.
 - With a random set of signs read, each photograph's verdict on each year matches a plain model. No
   refusal has a figure in it, or the name of an unread sign.
+- Each business's career matches a model that follows the records from wall to wall, whichever of its
+  signs she has read. None has more than six places.
 
 These run as native code. `stet test --js site/src/rules` runs them as the page's JavaScript.
 
@@ -175,13 +187,17 @@ its years, dates are saved by highway, and a photograph's night doesn't give the
 photograph can be dated by keyboard alone, and shows with the whole chart in windows of four shapes,
 down to 360 by 640.
 
+On Highways 54, 7 and 864: that a career shows its places and total, picks out just its own bars, and
+has each line's ends on the right bars. It can be followed by keyboard and at 360 by 640, grows as
+another tab reads its signs, and leaves the car, the save and a clipped photograph alone.
+
 How the drawings look was only checked by eye.
 
 ## The code
 
 | In site/src | |
 |-|-|
-| rules/ | The simulation, weathering, notes, story, leads and photographs. It has no vars or views, and holds all the proofs. Start at highway.stet. |
+| rules/ | The simulation, weathering, notes, story, leads, photographs and careers. It has no vars or views, and holds all the proofs. Start at highway.stet. |
 | scene/ | The SVG: landscape, roofs, paint, neon, snapshots, and an alphabet of single strokes. |
 | panels/, notebook/ | The dashboard and the notebook. |
 | journal, trip, lens, night, guessing, dating | The page's state. |
@@ -193,7 +209,7 @@ rules/highway.tests stop matching, mend the code and leave them as they are. A s
 photograph by its place in the box, so the same goes for the one in rules/photographs.tests.
 
 Of Stet's parts, it uses the look, zoomable, tabs, dialog, combobox, shortcuts and icons. It leaves
-extra/data_table, since the directory is a page of names to press and the chart is bars on a scale,
-with no columns to sort, and toasts, since a verdict belongs beside what it's about. It leaves
+extra/data_table, since the directory and a career are lists to press and the chart is bars on a
+scale, with no columns to sort, and toasts, since a verdict belongs beside what it's about. It leaves
 tooltips, since a bar's record has to stay open on a phone, with its button, and panes, since a
 photograph and the chart fit on one page with no divider to drag.
