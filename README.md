@@ -99,56 +99,53 @@ sign, so:
 
 ### Proved
 
-These hold for every highway and any notes, whenever the code returns. That it does return, and
-doesn't panic, is only tested.
+These hold for every highway and any notes. They cover the answers that the page is given, and these
+jobs are only tested: taking what she types or presses to the right rule, drawing and wording the
+answer, keeping her notes in the browser (see Limits), and finishing without a panic.
 
 1. **A building has at most one business in any year, and its coats of paint are in that order.**
    Each business left before any that's painted over it arrived (`Building`), and the simulation
    never opens one in an occupied building (`Building.open`).
 2. **A surviving letter keeps its exact position** in the original name (`Building`, `weather`).
 3. **Weathering spares enough of every sign** that no other name in the directory fits it
-   (`Highway`). The brief asks this only of the signs that are needed, and here that's all of them.
-   That the sign's own name is in the directory, and that it loses any letters, are only tested.
+   (`Highway`). That the sign's own name is in the directory, and that it loses any letters, are only
+   tested.
 4. **The family has six signs, whose years follow on from 1930 to 1989** with no gap and no overlap
    (`Highway`). Whose names are on them, and that they're on six different walls, are only tested.
-5. **A name is accepted exactly when it's the sign's own, and is in the directory.** That's also
-   exactly when it's listed and fits the surviving letters, and the reason for a refusal is true
-   (`judge`). The page's wording of that reason is only tested.
-6. **A sign counts as read exactly when her notes have its own name at its own place.** Writing that
-   name reads that sign and no other, and no writing makes her forget one (`has_read`, `write`).
-7. **A year is recovered exactly when she has read the family's sign of that year, or dated its
-   photograph** (`has_recovered`, `recovered_years`). The history is complete exactly when she has
-   read their six signs (`is_complete`), and until then there's always a lead
-   (`there_is_always_a_lead`). What a lead says is only tested.
-8. **The sign that's chosen to light in a recovered year is the one that hung there then,** and none
-   is chosen in any other year (`lit_sign`). Its letters are just the surviving ones until you've
-   read it (`known_letters`).
+5. **A name is accepted exactly when it's the sign's own, and is in the directory.** The reason for a
+   refusal is true (`judge` in rules/notes.stet).
+6. **A sign counts as read exactly when her notes have its name for that coat of that wall.** Writing
+   the name reads that sign and no other, and never erases another (`has_read`, `write`).
+7. **A year is recovered exactly when she has read the family's sign of that year, or dated that
+   year's photograph** (`has_recovered`, `recovered_years`). The history is complete exactly when she
+   has read their six signs (`is_complete`), and until then there's always a lead
+   (`there_is_always_a_lead`). That a lead points to the right wall is only tested.
+8. **A recovered year lights the signs that hung there then,** and no other year lights any
+   (`lit_sign`). A sign has just its surviving letters until she has read it (`known_letters`).
 9. **Each photograph is of three standing buildings, at least one open, that no other year shows the
    same way** (`Highway`, `front_in`). That each highway's box has the best view of every year that
    has one, and is out of order, is only tested.
 10. **A photograph's true year is never ruled out, no other is ever accepted, and reading every sign
-    on its three walls leaves just that year** (`judge` in rules/dates.stet). A year is refused
-    exactly when one of the three rules rules it out, and the count is of the years that they leave,
-    whichever she entered. Those rules use nothing of an unread sign but its emblem. A refusal cites
-    only signs that she has read, and is true of them. Turning what she types into a year, and a
-    verdict into words, are only tested.
-11. **A photograph counts as dated exactly when her notes have its own year at its own place in the
-    box.** Saving a date dates no other photograph, forgets none and reads no sign (`date`,
-    `dated_photographs`).
-12. **The chart is given a bar for each sign that she has read, and for no other,** with that sign's
-    own record, and marked as the family's exactly when it's theirs (`bars_of`).
-13. **A career has just the signs that she has read with that business's name and trade,** oldest
-    first, with their true miles and years, and its total is the sum of those years. There's a career
-    exactly when one of them records a move. Two of its places are given a line exactly when the
-    business left the one for the other's mile, and opened there the next year (`career_of`,
-    `a_career_is_true`). That two businesses never share a name, and that the page follows the chosen
-    bar's business, are only tested.
+    on its three walls leaves just that year** (`judge` in rules/dates.stet). A year is ruled out
+    exactly when one of the three rules under "The photographs" says so, and the count of years left
+    is right. A refusal cites only signs that she has read, and is true of them.
+11. **A photograph counts as dated exactly when her notes have the right year for it.** Dating one
+    dates no other, erases no date and reads no sign (`date`, `dated_photographs`).
+12. **Each sign that she has read has a bar, and no other sign does.** A bar has its sign's own
+    record, and is marked as the family's exactly when it's theirs (`bars_of`). That no sign has two
+    bars is only tested.
+13. **A career has every sign of that business that she has read, and no other,** oldest first, with
+    their true miles and years. There's a career exactly when one of their records says "Moved". A
+    line joins two places exactly when the first one's record says that it moved to the second's
+    mile, and the second opened the next year. The total adds up the years of the places listed
+    (`career_of`, `a_career_is_true`). Three things are only tested: that no place is listed and
+    counted twice, that a record names the mile that its business really moved to, and that two
+    businesses never share a name.
 
-The compiler also checks that only the journal's four changes can save anything (app.stet), and
-that it can only be asked to write a name or a year that was judged right (`Confirmed`, `Dated`).
-That what's judged is what she typed, and that those changes do their own jobs and no more, are only
-tested. It checks too that choosing a bar or a place in a career saves nothing (`Chart`). No claim
-covers what's drawn.
+The compiler also checks that just four actions can save anything: writing a name, dating a
+photograph, knocking at the last door and taking another highway (app.stet). A name or a year must
+have been judged right first (`Confirmed`, `Dated`), and choosing a bar or a place in a career saves
+nothing (`Chart`). That each of the four saves just what it should is only tested.
 
 Checked as it runs: that a sign which the page asks about exists, and that a save can be read. One
 that can't is set aside, and she starts afresh.
