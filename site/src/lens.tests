@@ -1,5 +1,6 @@
-import test_tabs { BrowserTab, css, open_blank_tab, wait }
-import ./helpers { guess, rubbing, set_out, verdict }
+import test_tabs { BoundingBox, BrowserTab, css, open_blank_tab, wait }
+import ./helpers { guess, resume, rubbing, set_out, verdict }
+import ./rules/highway { Highway }
 
 with test_tabs
 
@@ -60,4 +61,116 @@ test "so does one double tap, on a neighbor's sign or on her own" {
   double_tap_at(tab, sign.x + sign.width / 2.0, sign.y + sign.height / 2.0)
   wait(5s)
   expect mile(tab) == "Mile {at}" and shows_whole(tab) and rubbing(tab) == letters
+}
+
+// The part of this lot's sign that's in the picture, less a pixel all round.
+fn part_in_sight(tab: BrowserTab, lot: Int) -> BoundingBox? {
+  sign = tab.bounding_box(css("[data-lot='{lot}'] .coat:first-child .ground"))
+  frame = tab.bounding_box(css(".windshield"))
+  left = max(sign.x, frame.x) + 1.0
+  right = min(sign.x + sign.width, frame.x + frame.width) - 1.0
+  if right <= left { return none }
+  BoundingBox { x: left, y: sign.y - frame.y + 1.0, width: right - left, height: sign.height - 2.0 }
+}
+
+fn is_reading_top_coat(tab: BrowserTab, lot: Int) -> Bool {
+  mile(tab) == "Mile {lot + 1}"
+    and tab.texts(css(".coats [aria-pressed=true]")) == ["Top coat"]
+    and shows_whole(tab, "[data-lot='{lot}'] .studied .ground")
+}
+
+test "in any window, each end of each sign in sight stops her at that sign's wall" {
+  set_time_limit(120s)
+  (width, height, at, signs) =
+    each((360, 740, 5, 1), (740, 360, 10, 2), (1366, 650, 1, 2), (1920, 640, 5, 5))
+  tab = set_out()
+  tab.resize(width, height)
+  pull_up_at(tab, at)
+  in_sight = List.filled_by(10, lot => (lot, part_in_sight(tab, lot)))
+  expect in_sight.count(((_, part)) => part is not none) == signs
+  for (lot, part) in in_sight {
+    sign = part else continue
+    double_click_at(tab, sign.x, sign.y)
+    wait(5s)
+    expect is_reading_top_coat(tab, lot)
+    pull_up_at(tab, at)
+
+    double_tap_at(tab, sign.x + sign.width, sign.y + sign.height)
+    wait(5s)
+    expect is_reading_top_coat(tab, lot)
+    pull_up_at(tab, at)
+  }
+}
+
+type Doing = passing | backing_away | peering_by_hand
+
+test "whatever the car and the picture are doing, she gets the wall that she double-clicks" {
+  set_time_limit(120s)
+  (doing, lot) = each(
+    (Doing.passing, 3),
+    (Doing.passing, 4),
+    (Doing.backing_away, 4),
+    (Doing.peering_by_hand, 5),
+  )
+  tab = set_out()
+  tab.resize(1920, 640)
+  tab.set_frame_rate(10)
+  tab.click("Mile 5")
+  wait(if doing == :passing { 600ms } else { 5s })
+  if doing == :backing_away {
+    tab.press("z")
+    wait(1s)
+    tab.press("escape")
+    wait(300ms)
+  } else if doing == :peering_by_hand {
+    tab.click("Zoom in")
+    tab.click("Oldest coat")
+  }
+
+  sign = part_in_sight(tab, lot) else panic("that sign is out of sight")
+  double_click_at(tab, sign.x, sign.y + sign.height / 2.0)
+  wait(5s)
+  expect is_reading_top_coat(tab, lot)
+}
+
+test "a double click only zooms in at night, on the sky, or on the sign that she's reading" {
+  set_time_limit(120s)
+  (key, x, y) = each(("r", 880.0, 290.0), ("escape", 900.0, 40.0), ("z", 700.0, 200.0))
+  road = Highway(54)
+  tab = resume(road, [road.place_of(:motel)])
+  tab.resize(1366, 650)
+  pull_up_at(tab, 3)
+  tab.press(key)
+  wait(2s)
+  before = tab.bounding_box(css("[data-lot='2']"))
+  double_click_at(tab, x, y)
+  wait(5s)
+  expect mile(tab) == "Mile 3"
+    and tab.bounding_box(css("[data-lot='2']")).width > 1.5 * before.width
+}
+
+test "single clicks, short drags and the zoom button don't choose the wall that's under them" {
+  set_time_limit(60s)
+  tab = phone_on_its_side()
+  pull_up_at(tab, 5)
+  tab.point_at(css(".windshield"), 600.0, 110.0)
+  tab.pointer_down()
+  tab.pointer_up()
+  wait(1s)
+  for _ in 0..2 {
+    tab.finger_down(css(".windshield"), 600.0, 110.0)
+    tab.finger_move(css(".windshield"), 580.0, 110.0)
+    tab.finger_up()
+  }
+
+  wait(1s)
+  expect tab.texts(css(".wheel h2")) == ["Mile 5"]
+
+  // The first click brings mile 6's wall under the button.
+  tab.resize(959, 360)
+  tab.click("Zoom in")
+  wait(1s)
+  tab.double_click("Zoom in")
+  wait(5s)
+  expect mile(tab) == "Mile 5"
 }
