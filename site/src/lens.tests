@@ -82,7 +82,7 @@ fn is_reading_top_coat(tab: BrowserTab, lot: Int) -> Bool {
 test "in any window, each end of each sign in sight stops her at that sign's wall" {
   set_time_limit(120s)
   (width, height, at, signs) =
-    each((360, 740, 5, 1), (740, 360, 10, 2), (1366, 650, 1, 2), (1920, 640, 5, 5))
+    each((360, 740, 5, 1), (740, 360, 10, 2), (1366, 650, 1, 2), (2560, 700, 5, 5))
   tab = set_out()
   tab.resize(width, height)
   pull_up_at(tab, at)
@@ -131,6 +131,25 @@ test "whatever the car and the picture are doing, she gets the wall that she dou
   double_click_at(tab, sign.x, sign.y + sign.height / 2.0)
   wait(5s)
   expect is_reading_top_coat(tab, lot)
+}
+
+test "a slow double click gets the wall under its first half, though that has slid away" {
+  set_time_limit(60s)
+  tab = set_out()
+  tab.resize(1920, 640)
+  tab.set_frame_rate(10)
+  tab.click("Mile 5")
+  wait(500ms)
+  sign = part_in_sight(tab, 3) else panic("that sign is out of sight")
+  for _ in 0..2 {
+    tab.point_at(css(".windshield"), sign.x + sign.width, sign.y)
+    tab.pointer_down()
+    tab.pointer_up()
+    wait(450ms)
+  }
+
+  wait(5s)
+  expect is_reading_top_coat(tab, 3)
 }
 
 test "a double click only zooms in at night, on the sky, or on the sign that she's reading" {

@@ -48,7 +48,7 @@ pub view Shell(trade: Trade, children: view(), is_boarded: Bool = false) {
   look = look_of(trade)
 
   <path d="M-220 0L-262 14H196L220 0Z" fill="#5a3420" opacity="0.22"/>
-  <rect x="-220" y="-220" width="440" height="220" fill={look.wall}/>
+  <rect class="facade" x="-220" y="-220" width="440" height="220" fill={look.wall}/>
   children()
   <rect x="-220" y="-220" width="440" height="220" fill={look.siding}/>
   <Roof trade={trade} wall={look.wall} trim={look.trim}/>
