@@ -35,8 +35,13 @@ const points = box => steps(box.left, box.right).flatMap(x => steps(box.top, box
 const where = (items, test) => items.flatMap((item, i) => test(item) ? [i] : []);
 
 function hasInk(colorAt, box) {
-  const colors = points(box).map(point => colorAt(...point)).sort((a, b) => luminance(a) - luminance(b));
-  return contrasts(colors[0], colors.at(-1));
+  let darkest, lightest;
+  return steps(box.left, box.right).some(x => steps(box.top, box.bottom).some(y => {
+    const color = colorAt(x, y);
+    if (!darkest || luminance(color) < luminance(darkest)) darkest = color;
+    if (!lightest || luminance(color) > luminance(lightest)) lightest = color;
+    return contrasts(darkest, lightest);
+  }));
 }
 
 let scene = "";
@@ -113,6 +118,57 @@ async function checkBandAndMap(tab, device) {
   expect("filled dots", where(dots, dot => isMarked(middle(dot))).map(i => signs[i].name), ["MIRAGE LODGE"]);
 }
 
+// Runs in the page, and lists the words and icons outside the picture that are in sight. Those of a
+// disabled control are meant to be faint.
+function findWordsAndIcons() {
+  const found = [];
+  for (const element of document.querySelectorAll(":is(.dashboard, .route, .notebook) :not(svg *)")) {
+    if (element.closest(":disabled")) continue;
+    const panel = element.closest(".dashboard, .route, .leaf, .notebook");
+    const add = (name, box) => {
+      const isInPanel = y => panel.contains(document.elementFromPoint(box.x + box.width / 2, y));
+      if (box?.width > 1 && isInPanel(box.top + 1) && isInPanel(box.bottom - 1)) found.push({ name, box: box.toJSON() });
+    };
+
+    if (element.matches("svg[viewBox='0 0 24 24']")) add("icon", element.getBoundingClientRect());
+    for (const node of element.childNodes) {
+      if (!(node instanceof Text) || !node.data.trim()) continue;
+      const range = new Range();
+      range.selectNode(node);
+      add(node.data, range.getClientRects()[0]);
+    }
+  }
+
+  return found;
+}
+
+// Forced colors take away backgrounds, which are all that an empty element may have.
+const marks = ":is(.dashboard, .route, .notebook) :is(i, :empty):not(input, svg *, .gap, .years, [role=listbox])";
+
+// Each word, icon and mark on a screen stands out from what's behind it.
+async function checkScreen(tab, screen) {
+  const [colorAt, behind] = [await tab.photograph(), await photographWithout(tab, marks)];
+  const found = await tab.run(findWordsAndIcons);
+  expect(`${screen} has words`, found.length > 20);
+  expect(`words and icons lost from ${screen}`, found.filter(it => !hasInk(colorAt, it.box)).map(it => it.name), []);
+
+  const boxes = (await tab.boxes(marks)).filter(box => box.width > 0 && box.height > 0);
+  const lost = boxes.filter(box => !points(box).some(point => contrasts(colorAt(...point), behind(...point))));
+  expect(`marks lost from ${screen}`, lost.length, 0);
+}
+
+async function checkEveryScreen(tab, device) {
+  await resume(tab, device, { ...everything, readings: signs.slice(1) });
+  for (const label of [
+    "Family", "Relight the strip", "Roofs", "Back to today", "Mile 1", "Stop and look", "Oldest coat", "Directory",
+    "SAGE MARKET", "Shoebox", "Clip to the chart: No. 1", "Rainbow Pies, mile 9, 1946–1951, the family's",
+  ]) {
+    await tab.click(label);
+    if (label.startsWith("Clip")) await tab.type("Year of the photograph", "1950");
+    await checkScreen(tab, `the screen after "${label}"`);
+  }
+}
+
 await withTab(async tab => {
   for (const theme of ["light", "dark"]) {
     // The narrow window is tall enough for the whole page, so nothing scrolls.
@@ -120,5 +176,7 @@ await withTab(async tab => {
       await checkChart(tab, { theme, width, height });
       await checkBandAndMap(tab, { theme, width, height });
     }
+
+    await checkEveryScreen(tab, { theme, width: 1280, height: 800 });
   }
 });

@@ -62,6 +62,9 @@ function tabOf(send, url) {
 
   const settle = () => run(async () => {
     for (let i = 0; i < 3; i++) await new Promise(requestAnimationFrame);
+    for (const animation of document.getAnimations()) {
+      if (animation.effect.getTiming().iterations < Infinity) animation.finish();
+    }
   });
 
   return {
@@ -82,6 +85,11 @@ function tabOf(send, url) {
         controls.find(it => (it.ariaLabel ?? it.textContent).trim() === label).click();
       }, label);
       await settle();
+    },
+
+    async type(label, text) {
+      await run(label => document.querySelector(`[aria-label="${label}"]`).focus(), label);
+      await send("Input.insertText", { text });
     },
 
     boxes: selector => run(
