@@ -72,3 +72,10 @@
 .move .halo { stroke-width: 4.5 }
 .move .curve { stroke: #2a211d }
 .move .head { fill: #2a211d; paint-order: stroke }
+
+/* The graph paper is a drawing, like the road, and keeps the colors that the words under it name. */
+@media (forced-colors: active) {
+  .miles { forced-color-adjust: none }
+  .mile b { color: CanvasText }
+  .bar { box-shadow: inset 0 0 0 1px #2a211d }
+}

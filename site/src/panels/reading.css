@@ -36,3 +36,7 @@ header { display: flex; align-items: center; justify-content: space-between; gap
   .sign h2 { font-size: 0.85rem }
   .rubbing { gap: 2px }
 }
+
+@media (forced-colors: active) {
+  .coats button[aria-pressed="true"] { border-color: Highlight; background: Highlight; color: HighlightText }
+}

@@ -30,3 +30,10 @@ header > p { padding-top: 1.2rem; font-size: 0.95rem }
   .dial { grid-template-columns: 5.5rem minmax(0, 1fr); gap: 0.75rem }
   .band { gap: 0 }
 }
+
+@media (forced-colors: active) {
+  .band i { border-bottom: 1px solid CanvasText }
+  .band .recovered { background: CanvasText }
+  .band .now { height: 1rem; margin-top: -0.3rem; background: Highlight }
+  .band .now span { margin-top: 0.3rem }
+}

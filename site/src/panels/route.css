@@ -29,3 +29,11 @@ i.read { background: var(--amber) }
   b { width: 100%; text-align: center }
   i, i:first-of-type { width: 4px; height: 4px; margin: 0 }
 }
+
+/* A coat's dot is a ring until she has read it. */
+@media (forced-colors: active) {
+  button { color: ButtonText }
+  button[aria-current="location"] { border-color: Highlight; background: Highlight; color: HighlightText }
+  i, i:first-of-type { width: 6px; height: 6px; border: 1px solid; background: none; forced-color-adjust: none }
+  i.read { background: currentColor }
+}
