@@ -107,3 +107,19 @@ test "at a wall, the arrows still move the picture and the notebook's page, and 
   tab.press_in(role(:tabpanel), "down")
   expect rubbing(tab) == "V_GA _UR__S"
 }
+
+test "up and down change the coat once she has named a sign from the directory" {
+  tab = set_out()
+  stop_at(tab, 1)
+  tab.click("Directory")
+  if each(true, false) { tab.click("SAGE MARKET") } else { tab.press_in("SAGE MARKET", "enter") }
+
+  tab.press("down")
+  expect rubbing(tab) == "SK____E MOTE_"
+  tab.press("down")
+  expect rubbing(tab) == "__LF _OON __T_QU__"
+  for key in ["up", "up"] { tab.press(key) }
+
+  expect rubbing(tab) == "SAGE MARKET" and tab.is_visible("County business directory")
+  expect tab.is_focused("Dashboard")
+}
