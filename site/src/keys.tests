@@ -1,5 +1,6 @@
 import test_tabs { BrowserTab, css, role, wait }
-import ./helpers { read_sign, rubbing, set_out, stop_at }
+import ./helpers { read_sign, resume, rubbing, set_out, stop_at }
+import ./rules/highway { Highway }
 
 with test_tabs
 
@@ -122,4 +123,79 @@ test "up and down change the coat once she has named a sign from the directory" 
 
   expect rubbing(tab) == "SAGE MARKET" and tab.is_visible("County business directory")
   expect tab.is_focused("Dashboard")
+}
+
+// She starts at mile 3, at its middle coat or its oldest.
+fn expect_every_key_to_work(tab: BrowserTab) {
+  for (key, coat) in [("down", 3), ("up", 2), ("up", 1), ("down", 2)] {
+    tab.press(key)
+    expect tab.attribute(css(".coats > :nth-child({coat})"), "aria-pressed") == "true"
+  }
+
+  for (key, mile) in [("right", "Mile 4"), ("left", "Mile 3")] {
+    tab.press(key)
+    expect tab.texts(css(".wheel h2")) == [mile]
+  }
+
+  for key in ["z", "down"] { tab.press(key) }
+
+  expect tab.attribute(css(".coats > :nth-child(2)"), "aria-pressed") == "true"
+  tab.press("escape")
+  expect tab.is_visible("Stop and look")
+}
+
+type Way =
+  | enter
+  | try_it
+  | suggestion_by_mouse
+  | suggestion_by_key
+  | listed_by_mouse
+  | listed_by_key
+
+fn name_sign(tab: BrowserTab, name: Str, way: Way) {
+  if way is not :listed_by_mouse | :listed_by_key { tab.type("Name on the sign", name) }
+  match way {
+    :enter => tab.press("enter")
+    :try_it => tab.click("Try it")
+    :suggestion_by_mouse => tab.click(role(:option, name))
+    :suggestion_by_key => for key in ["down", "enter"] { tab.press(key) }
+    :listed_by_mouse => tab.click(name)
+    :listed_by_key => tab.press_in(name, "space")
+  }
+}
+
+// The family's sign turns the notebook to their story in a wide window, but not in a narrow one.
+test "however she names a sign, something has the focus and every key goes on working" {
+  set_time_limit(120s)
+  way = Way.all[each(0..6)]
+  (coat, name, width) = each(
+    ("1 down", "WILD ROSE COURT", 1280),
+    ("Oldest coat", "MIRAGE LODGE", 1280),
+    ("Oldest coat", "MIRAGE LODGE", 360),
+  )
+  tab = set_out()
+  tab.resize(width, 800)
+  stop_at(tab, 3)
+  for label in ["Directory", coat] { tab.click(label) }
+
+  name_sign(tab, name, way)
+  expect rubbing(tab) == name and tab.count(css("main :focus")) == 1
+  expect_every_key_to_work(tab)
+}
+
+test "the keys go on working, whatever disables the name that she last pressed" {
+  set_time_limit(120s)
+  road = Highway(54)
+  tab = resume(road, [road.place_of(:motel)])
+  stop_at(tab, 3)
+  for label in ["Directory", "1 down", "SAGE MARKET"] { tab.click(label) }
+
+  expect tab.is_focused("SAGE MARKET")
+  match each("a read coat", "the car", "another tab") {
+    "a read coat" => tab.press("down")
+    "the car" => for key in ["escape", "z"] { tab.press(key) }
+    else => _ = resume(road, road.places())
+  }
+
+  expect_every_key_to_work(tab)
 }
