@@ -1,4 +1,5 @@
 // Her notebook, which lies open on the passenger seat.
+import page
 import widgets/tabs
 import ../keys
 import ../rules/people { Chapter }
@@ -17,7 +18,7 @@ pub table Section | label: Str {
 
 var section = Section.family
 
-pub fn open_at(page: Section) { @section = page }
+pub fn open_at(wanted: Section) { @section = wanted }
 
 pub action turn_to(chapter: Chapter) {
   restart if running
@@ -25,6 +26,11 @@ pub action turn_to(chapter: Chapter) {
   @section = :family
   await next_draw()
   Window.scroll_into_view("chapter-{chapter.name}")
+}
+
+// A key is also aimed at the leaf when nothing has the focus, after a control on it is disabled.
+fn scroll_if_focused(event: KeyEvent) {
+  if event.key is "ArrowUp" | "ArrowDown" and page.exists(".leaf:focus") { keys.keep_arrows(event) }
 }
 
 // Its children go along the bottom edge.
@@ -40,14 +46,7 @@ pub view Notebook(children: view()) {
     >
       view label(tab) { {tab.label} }
     </tabs.Tabs>
-    <tabs.Panel
-      id="notebook"
-      class="leaf"
-      key={@section}
-      on.keydown={
-        if event.target_is_self and event.key is "ArrowUp" | "ArrowDown" { keys.keep_arrows(event) }
-      }
-    >
+    <tabs.Panel id="notebook" class="leaf" key={@section} on.keydown={scroll_if_focused(event)}>
       match @section {
         :family => <FamilyHistory/>
         :directory => <Directory/>

@@ -47,6 +47,9 @@ pub view Directory() {
 fn try_name(name: Str) {
   guessing.offer(name)
   Window.scroll_into_view("dashboard")
+
+  // The right name disables its own button. The focus goes where it would had she typed it.
+  if journal.has_read(trip.place) { Window.focus("dashboard") }
 }
 
 pub view RoofGuide() {
