@@ -1,5 +1,5 @@
 import test_tabs { BoundingBox, BrowserTab, css, open_blank_tab, wait }
-import ./helpers { guess, resume, rubbing, set_out, verdict }
+import ./helpers { guess, resume, rubbing, set_out, stop_at, verdict }
 import ./rules/highway { Highway }
 
 with test_tabs
@@ -192,4 +192,30 @@ test "single clicks, short drags and the zoom button don't choose the wall that'
   tab.double_click("Zoom in")
   wait(5s)
   expect mile(tab) == "Mile 5"
+}
+
+test "the sign stays whole when she turns the phone upright, with her coat and her guess" {
+  set_time_limit(60s)
+  tab = phone_on_its_side()
+  stop_at(tab, 3)
+  tab.click("Oldest coat")
+  tab.type("Name on the sign", "mir")
+  tab.resize(360, 740)
+  wait(1s)
+  expect shows_whole(tab) and tab.bounding_box(css(".studied .ground")).y >= 0.0
+  expect rubbing(tab) == "M__AG_ L__G_" and tab.value("Name on the sign") == "mir"
+}
+
+test "she arrives at the family's place with its sign whole, though she had zoomed in on another" {
+  set_time_limit(60s)
+  road = Highway(54)
+  tab = resume(road, [road.place_of(:motel)])
+  tab.resize(1920, 900)
+  tab.click("Relight the strip")
+  pull_up_at(tab, 6)
+  double_click_at(tab, 200.0, 380.0)
+  tab.click("Drive to the family's Mirage Lodge")
+  wait(5s)
+  expect mile(tab) == "Mile 3" and tab.texts(css(".relighting h2")) == ["1960"]
+  expect shows_whole(tab, "[data-lit='2'] .name")
 }
