@@ -14,6 +14,7 @@ import ./panels/relighting { Relighting }
 import ./panels/route { Route }
 import ./panels/windshield { Windshield }
 import ./rules/notes { Notes }
+import ./trip
 
 // A name gets into her notes only by being offered, which has it judged.
 claim never uses journal.write except [guessing.offer]
@@ -30,6 +31,9 @@ claim never uses Storage.set except [
   journal.note_the_visit,
   journal.take_route,
 ]
+
+// Each drive aims the picture afresh, at the road or at the sign that she's stopping for.
+claim never uses trip.drive_to except [lens.drive_to, lens.look_at]
 
 view Page() {
   var is_leaving = false

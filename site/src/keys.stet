@@ -29,8 +29,8 @@ pub fn press(event: KeyEvent) {
   usable = commands.filter(command => lens.is_reading or command.id is not :older | :newer | :name)
   move = @listener.press(event, usable) else return
   match move {
-    :west => drive_on(-1)
-    :east => drive_on(1)
+    :west => lens.drive_to(trip.stop - 1)
+    :east => lens.drive_to(trip.stop + 1)
     :look => {
       night.end()
       lens.zoom_to_sign()
@@ -45,11 +45,6 @@ pub fn press(event: KeyEvent) {
     }
     :help => show_help()
   }
-}
-
-fn drive_on(miles: Int) {
-  lens.pull_back()
-  trip.drive_to(trip.stop + miles)
 }
 
 // For a control that has its own use for the arrows, such as a slider. Put it on that control

@@ -33,6 +33,16 @@ pub fn zoom_to_sign() {
 
 pub fn pull_back() { glide(Zoom()) }
 
+pub fn drive_to(lot: Int) {
+  pull_back()
+  trip.drive_to(lot)
+}
+
+pub fn look_at(lot: Int) {
+  trip.drive_to(lot)
+  zoom_to_sign()
+}
+
 action glide(to: Zoom) {
   restart if running
 
@@ -62,9 +72,7 @@ task follow_her_eye {
   width = visible_width() else return
   lots_along = ((@zoom.x - 0.5) * width / layout.lot_width).round()
   lot = (F64(trip.stop) + lots_along).to_int_clamped(0, journal.road.buildings.size - 1)
-  if lot == trip.stop { return }
-  trip.drive_to(lot)
-  zoom_to_sign()
+  if lot != trip.stop { look_at(lot) }
 }
 
 // The wall that's drawn under the pointer by day, unless she's reading it already.
@@ -113,8 +121,7 @@ pub view Lens(children: view()) {
     latest = @held.take() else return
     if @tapped.take() is some(first) and latest.repeats(first) {
       // While the car is moving, the wall that she aimed at may have slid away by now.
-      trip.drive_to((first.wall else latest.wall) else return)
-      zoom_to_sign()
+      look_at((first.wall else latest.wall) else return)
     } else {
       @tapped = Press { ..latest, time: event.time_stamp }
     }

@@ -219,3 +219,65 @@ test "she arrives at the family's place with its sign whole, though she had zoom
   expect mile(tab) == "Mile 3" and tab.texts(css(".relighting h2")) == ["1960"]
   expect shows_whole(tab, "[data-lit='2'] .name")
 }
+
+fn is_in_window(tab: BrowserTab, height: Int) -> Bool {
+  sign = tab.bounding_box(css(".studied .ground"))
+  0.0 <= sign.y and sign.y + sign.height <= F64(height)
+}
+
+test "however she came to a sign, it stays whole and large through every change of shape" {
+  set_time_limit(120s)
+  road = Highway(54)
+  tab = resume(road, [road.place_of(:motel)])
+  tab.resize(1920, 640)
+  pull_up_at(tab, 4)
+  match each("stop and look", "double click", "chart", "still gliding") {
+    "double click" => double_click_at(tab, 280.0, 210.0)
+    "chart" => for label in ["Chart", css(".bar input"), "Go to this coat"] { tab.click(label) }
+    "stop and look" => stop_at(tab, 3)
+    else => {
+      pull_up_at(tab, 3)
+      tab.press("z")
+      tab.resize(360, 640)
+    }
+  }
+
+  wait(5s)
+  expect mile(tab) == "Mile 3" and shows_whole(tab)
+  for (width, height) in [(360, 740), (3840, 600), (960, 959), (740, 360), (1024, 1366), (1280, 800)] {
+    tab.resize(width, height)
+    expect mile(tab) == "Mile 3" and shows_whole(tab) and is_in_window(tab, height)
+    (sign, frame) = (tab.bounding_box(css(".studied .ground")), tab.bounding_box(css(".windshield")))
+    expect sign.width > 0.8 * frame.width or sign.height > 0.6 * frame.height
+  }
+}
+
+test "turning the phone brings back a sign that typing scrolled off, but leaves her in the notebook" {
+  set_time_limit(60s)
+  (distance, is_shown) = each((200.0, true), (600.0, false))
+  tab = phone_on_its_side()
+  stop_at(tab, 3)
+  tab.click("Directory")
+  tab.scroll_by(css("main"), 0.0, -5000.0)
+  tab.scroll_by(css(".route"), 0.0, distance)
+  expect not is_in_window(tab, 360)
+  tab.resize(360, 740)
+  expect shows_whole(tab) and is_in_window(tab, 740) == is_shown
+}
+
+test "a change of shape doesn't undo a zoom that she set by hand, or stop a car that's driving" {
+  set_time_limit(60s)
+  (button, is_at_wall) = each(("Zoom in", true), ("Show all", false), ("Back to the car", false))
+  tab = set_out()
+  stop_at(tab, 3)
+  tab.click(button)
+  wait(2s)
+  before = tab.bounding_box(css("[data-lot='2']"))
+  for (width, height) in [(360, 740), (1280, 800)] {
+    tab.resize(width, height)
+    wait(2s)
+  }
+
+  expect tab.bounding_box(css("[data-lot='2']")) == before
+  expect tab.is_visible("Back to the car") == is_at_wall
+}

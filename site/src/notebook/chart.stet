@@ -51,9 +51,8 @@ fn choose_on_chart(place: Place) {
 
 fn go_to(place: Place) {
   night.end()
-  trip.drive_to(place.lot)
+  lens.look_at(place.lot)
   trip.peel_to(place.depth)
-  lens.zoom_to_sign()
   Window.scroll_into_view("windshield")
 }
 

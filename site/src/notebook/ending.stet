@@ -22,8 +22,7 @@ pub fn is_due() -> Bool {
 
 pub fn knock() {
   night.end()
-  lens.pull_back()
-  trip.drive_to(journal.road.place_of(:homecoming).lot)
+  lens.drive_to(journal.road.place_of(:homecoming).lot)
   journal.note_the_visit()
   @is_at_the_door = true
 }

@@ -20,8 +20,7 @@ pub fn relight_stay(stay: Stay) {
 }
 
 pub fn relight_photograph(photograph: Photograph) {
-  trip.drive_to(photograph.middle())
-  lens.pull_back()
+  lens.drive_to(photograph.middle())
   night.relight(photograph.year)
 }
 
@@ -38,7 +37,7 @@ pub fn relight_strip() {
   }
 
   chapter = (here else found.last()) else return
-  trip.drive_to(journal.road.place_of(chapter).lot)
+  lens.drive_to(journal.road.place_of(chapter).lot)
   relight_stay(story.stay_in(journal.road, chapter))
 }
 

@@ -14,10 +14,7 @@ pub view Route() {
         class="plain"
         aria-label="Mile {lot + 1}"
         aria-current={if lot == trip.stop { "location" } else { "false" }}
-        on.click={
-          lens.pull_back()
-          trip.drive_to(lot)
-        }
+        on.click={lens.drive_to(lot)}
       >
         <svg viewBox="-350 -440 700 450" aria-hidden="true">
           <g class.dark-lot={night.is_on}><Shell trade={building.built_as}/></g>
