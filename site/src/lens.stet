@@ -25,13 +25,18 @@ fn visible_width() -> F64? {
   layout.height * frame.width / max(frame.height, 1.0)
 }
 
-pub fn zoom_to_sign() {
-  width = visible_width() else return
+fn framing_the_sign() -> Zoom? {
+  width = try visible_width()
   filling = (width / (layout.sign_width + 56.0)).clamp(1.1, 3.6)
-  glide(Zoom(scale: filling, y: (layout.building_line - layout.sign_middle) / layout.height))
+  Zoom(scale: filling, y: (layout.building_line - layout.sign_middle) / layout.height)
 }
 
-pub fn pull_back() { glide(Zoom()) }
+pub fn zoom_to_sign() { glide(framing_the_sign() else return) }
+
+// A glide to nowhere would still hold the picture against her hand until it ended.
+pub fn pull_back() {
+  if glide.running or @zoom != Zoom() { glide(Zoom()) }
+}
 
 pub fn drive_to(lot: Int) {
   pull_back()
@@ -53,14 +58,33 @@ action glide(to: Zoom) {
   while progress < 1.0 {
     left = (1.0 - progress) * (1.0 - progress)
     @zoom = Zoom(
-      scale: to.scale + (from.scale - to.scale) * left,
-      x: to.x + (from.x - to.x) * left,
-      y: to.y + (from.y - to.y) * left,
+      scale: @aim.scale + (from.scale - @aim.scale) * left,
+      x: @aim.x + (from.x - @aim.x) * left,
+      y: @aim.y + (from.y - @aim.y) * left,
     )
     progress = (await Window.next_frame() - start) / glide_ms
   }
 
-  @zoom = to
+  @zoom = @aim
+}
+
+// A sign that was framed for her stays framed, until she moves the picture by hand.
+task follow_the_window {
+  run while @is_reading and (glide.running or @zoom == @aim)
+
+  loop {
+    old_width = Window.size().0
+    await Window.wait_for(["resize"])
+    @aim = framing_the_sign() else return
+    if not glide.running { @zoom = @aim }
+
+    // A phone on its side has to scroll to reach the dashboard, and is still scrolled once it's
+    // turned.
+    dashboard = page.rect(".dashboard") else return
+    if Window.size().0 != old_width and dashboard.y + dashboard.height > 0.0 {
+      Window.scroll_into_view("windshield")
+    }
+  }
 }
 
 // A wide picture shows the neighbors too. If her eye comes to rest on one, she pulls up there.
@@ -134,7 +158,7 @@ pub view Lens(children: view()) {
     most={closest}
     index={trip.stop}
     count={journal.road.buildings.size}
-    on.swipe={trip.drive_to(value)}
+    on.swipe={drive_to(value)}
     on.pointermove={_ = @pointers.move(in_window(event))}
     on.pointerup={lift(event)}
     on.pointercancel={@pointers.cancel(event)}

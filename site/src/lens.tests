@@ -244,10 +244,13 @@ test "however she came to a sign, it stays whole and large through every change 
 
   wait(5s)
   expect mile(tab) == "Mile 3" and shows_whole(tab)
-  for (width, height) in [(360, 740), (3840, 600), (960, 959), (740, 360), (1024, 1366), (1280, 800)] {
+  for (width, height) in [
+    (360, 740), (3840, 600), (960, 959), (740, 360), (1024, 1366), (1280, 800),
+  ] {
     tab.resize(width, height)
     expect mile(tab) == "Mile 3" and shows_whole(tab) and is_in_window(tab, height)
-    (sign, frame) = (tab.bounding_box(css(".studied .ground")), tab.bounding_box(css(".windshield")))
+    (sign, frame) =
+      (tab.bounding_box(css(".studied .ground")), tab.bounding_box(css(".windshield")))
     expect sign.width > 0.8 * frame.width or sign.height > 0.6 * frame.height
   }
 }

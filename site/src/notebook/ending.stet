@@ -29,7 +29,7 @@ pub fn knock() {
 
 fn see_that_night() {
   @is_at_the_door = false
-  trip.drive_to(journal.road.place_of(:motel).lot)
+  lens.drive_to(journal.road.place_of(:motel).lot)
   night.relight(story.year_of_the_key(journal.road))
   Window.scroll_into_view("windshield")
 }

@@ -90,7 +90,7 @@ view Caption(year: Year) {
 
     // A photograph can light a year in which she hasn't found the family.
     if journal.notebook.has_found(road, chapter) and road.place_of(chapter).lot != trip.stop {
-      <button class="link" on.click={trip.drive_to(road.place_of(chapter).lot)}>
+      <button class="link" on.click={lens.drive_to(road.place_of(chapter).lot)}>
         "Drive to the family's {story.name_in(road, chapter)}"
       </button>
     }
