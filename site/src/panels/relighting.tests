@@ -213,3 +213,20 @@ test "relighting starts with what she has at this stop, and prefers the family t
   tab.press("r")
   expect year(tab) == lit and tab.has_text(css(".here"), "Mile {at}:")
 }
+
+test "a double click relights the year that one click does, and the slider works a second later" {
+  set_time_limit(60s)
+  (width, height) = each((1280, 800), (1366, 650), (1920, 900))
+  road = Highway(54)
+  tab = resume(road, [road.place_of(:motel)])
+  tab.resize(width, height)
+  tab.double_click("Relight the strip")
+  expect year(tab) == "1960" and lit_lots(tab).has(2)
+
+  wait(1s)
+  slider = tab.bounding_box("Year")
+  tab.point_at("Year", slider.width - 1.0, slider.height / 2.0)
+  tab.pointer_down()
+  tab.pointer_up()
+  expect year(tab) == "1989" and tab.has_text(css(".relighting"), "the strip stays dark")
+}
