@@ -1,7 +1,8 @@
 import test_tabs { BrowserTab, css, wait }
-import ../helpers { are_just, read_sign, resume, set_out }
+import ../helpers { are_just, read_sign, resume, set_out, stop_at }
 import ../rules/highway { Highway }
 import ../rules/simulation { Place }
+import ../rules/story
 
 with test_tabs
 
@@ -229,4 +230,59 @@ test "a double click relights the year that one click does, and the slider works
   tab.pointer_down()
   tab.pointer_up()
   expect year(tab) == "1989" and tab.has_text(css(".relighting"), "the strip stays dark")
+}
+
+// Brings a button that relights a year under her hand, and returns its target and that year.
+fn find_way_in(tab: BrowserTab, way: Str) -> (Text, Text) {
+  match way {
+    "dashboard" => {
+      tab.click("Mile 3")
+      ("Relight the strip", "1960")
+    }
+    "wall" => {
+      stop_at(tab, 3)
+      tab.click("Oldest coat")
+      ("Relight 1960", "1960")
+    }
+    "last door" => {
+      tab.click("Knock on the door")
+      (css("dialog .primary"), "{story.year_of_the_key(Highway(54))}")
+    }
+    else => {
+      for label in ["Relight the strip", "Shoebox"] { tab.click(label) }
+
+      ("Relight 1939 at mile 6", "1939")
+    }
+  }
+}
+
+// Where the second half falls depends on the window, so this aims it at the slider.
+test "whichever button relights a year, the second half of a double click or tap doesn't change it" {
+  set_time_limit(120s)
+  road = Highway(54)
+  way = each("dashboard", "wall", "last door", "shoebox")
+  signs = if way == "last door" { road.places() } else { [road.place_of(:motel)] }
+  tab = resume(road, signs, dated: [1939])
+  (button, lit) = find_way_in(tab, way)
+  wait(1s)
+  tab.click(button)
+  (slider, dashboard) = (tab.bounding_box("Year"), tab.bounding_box("Dashboard"))
+  (x, y) = (slider.x - dashboard.x + 2.0, slider.y - dashboard.y + slider.height / 2.0)
+  tab.point_at("Dashboard", x, y)
+  tab.pointer_down()
+  tab.pointer_up()
+  expect year(tab) == lit
+
+  wait(450ms)
+  tab.finger_down("Dashboard", x, y)
+  tab.finger_up()
+  expect year(tab) == lit
+
+  // From then on it takes each press, however quick.
+  wait(100ms)
+  for (across, chosen) in [(x, "1930"), (x + slider.width - 4.0, "1989")] {
+    tab.finger_down("Dashboard", across, y)
+    tab.finger_up()
+    expect year(tab) == chosen
+  }
 }
