@@ -9,7 +9,19 @@ pub live is_on = @year is not none
 
 pub live recovered = journal.notebook.recovered_years(journal.road)
 
-pub fn relight(chosen: Year) {
+// The slider may now be where the button was, so it waits out the rest of a double click or tap.
+pub live is_settling = relight.running
+
+pub action relight(chosen: Year) {
+  restart if running
+
+  slide_to(chosen)
+
+  // A slow double click takes half a second, and drawing the night can hold it up.
+  await sleep(700ms)
+}
+
+pub fn slide_to(chosen: Year) {
   @year = chosen
   @is_playing = false
 }

@@ -15,6 +15,7 @@ header > p { padding-top: 1.2rem; font-size: 0.95rem }
 
 .dial { display: grid; grid-template-columns: 6rem minmax(0, 1fr); align-items: center; gap: 1.25rem }
 .dial input { display: block; width: 100%; margin: 0 0 0.2rem }
+.dial .settling { pointer-events: none }
 
 .band { display: flex; gap: 1px; padding-bottom: 1.1rem }
 .band i { position: relative; flex: 1; height: 0.7rem; border-radius: 1px; background: #ffffff1c }

@@ -65,12 +65,13 @@ pub view Relighting(year: Year) {
       <div>
         <input
           type="range"
+          class.settling={night.is_settling}
           aria-label="Year"
           min={first_year}
           max={last_year}
           value={year}
           on.keydown={keys.keep_arrows(event)}
-          on.input={night.relight(value)}
+          on.input={night.slide_to(value)}
         />
         <YearBand/>
       </div>

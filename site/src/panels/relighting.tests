@@ -241,7 +241,7 @@ fn find_way_in(tab: BrowserTab, way: Str) -> (Text, Text) {
     }
     "wall" => {
       stop_at(tab, 3)
-      tab.click("Oldest coat")
+      tab.click("Mirage Lodge")
       ("Relight 1960", "1960")
     }
     "last door" => {
@@ -273,13 +273,13 @@ test "whichever button relights a year, the second half of a double click or tap
   tab.pointer_up()
   expect year(tab) == lit
 
-  wait(450ms)
+  wait(600ms)
   tab.finger_down("Dashboard", x, y)
   tab.finger_up()
   expect year(tab) == lit
 
   // From then on it takes each press, however quick.
-  wait(100ms)
+  wait(200ms)
   for (across, chosen) in [(x, "1930"), (x + slider.width - 4.0, "1989")] {
     tab.finger_down("Dashboard", across, y)
     tab.finger_up()
