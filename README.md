@@ -4,18 +4,19 @@ You have an old motel key, and a highway that the interstate left behind. Sixty 
 have opened, moved and failed along it, and each left its name under the next one's paint. Read the
 walls, follow one family from 1930 to 1989, and relight the strip as it was.
 
-    stet run --watch    # serves it at http://127.0.0.1:8080
-    stet test           # needs Node 22.15 or later, and Chromium
+    stet run --watch       # serves it at http://127.0.0.1:8080
+    stet test --scripts    # needs Node 22.15 or later, and Chromium
     stet prove
 
-It's written in Stet, whose pages are experimental. It has only been tried in Chromium.
+It's written in Stet, whose pages are experimental. It has only been tried in Chromium, and is made
+for windows at least 360 pixels wide.
 
 ## How to play
 
 - **Drive** with West and East, the map under the picture, a swipe or the arrow keys.
-- **Stop and look** at a wall, or zoom in on any that's in sight, and choose a coat of paint. A pair
-  of bolt holes marks each lost letter, and an emblem gives the trade. Type the name, or press it in
-  the notebook's directory.
+- **Stop and look** at a wall, or double-click or zoom in on any that's in sight, and choose a coat of
+  paint. A pair of bolt holes marks each lost letter, and an emblem gives the trade. Type the name, or
+  press it in the notebook's directory.
 - **Follow the leads** in the notebook. Each of the family's six places adds a chapter, and points
   to the next. A roof tells you what a building was first put up for.
 - **The chart** has a bar for each sign that you've read. Choose one for its record, or to go back to
@@ -30,6 +31,22 @@ It's written in Stet, whose pages are experimental. It has only been tried in Ch
   that you haven't read lights only its surviving letters.
 - **Another highway** takes a number from 1 to 999. Each always gives the same road and family, and
   your notes on each are kept in the browser. Press `?` for the keys.
+
+## Looking at the road
+
+- **The wall that she's asked to name is the one that she chose.** By day, a double click or tap on a
+  sign, or on the wall round it, stops her there with the whole sign showing. It only zooms in at
+  night, on the wall that she's already reading, or anywhere else. After a zoom by hand, she's at the
+  wall that's nearest the middle.
+- **A sign stays whole when the window changes shape,** with its coat and any half-typed guess, until
+  she moves the picture by hand. Turning a phone also scrolls back to it, unless she's down in the
+  notebook. A drive never keeps the last zoom.
+- **The keys go on working however she names a sign.** The picture keeps the arrow keys while it has
+  the focus, as it does once she has clicked it, so Up and Down don't change the coat then.
+- **A double click relights the same year as one click.** For that, the year's slider takes no click
+  or touch for 0.7 seconds after a year is relit.
+- **In high-contrast mode** the chart keeps its own colors, as the pictures do. The band and the map
+  take the theme's, and a coat's dot is a ring until she has read it.
 
 ## The photographs
 
@@ -72,6 +89,9 @@ years, and then the years that those add up to, counting each place's first and 
 from any of its bars, with the chosen place marked. A business goes by its name and trade, never by
 its owner or by being the family's. One that never moved has no career and no line.
 
+A business closes on the New Year's Day after its last year, and its fate is of that day. So one whose
+last year was just before the interstate can be "Starved by the interstate".
+
 Pressing a place only chooses its bar. The car, her notes, and a clipped photograph with its typed
 year and verdict all stay as they are.
 
@@ -94,6 +114,7 @@ sign, so:
 - **A damaged save is set aside whole.** One bad entry sets aside the notes on every highway, and she
   isn't told. The text is kept under `glovebox.unread`. The page never writes such an entry.
 - **A crash may lose the last minute** of her notes.
+- **A typed year's line may linger** on the chart when another tab dates the photograph.
 
 ## The rules that it keeps
 
@@ -147,6 +168,9 @@ photograph, knocking at the last door and taking another highway (app.stet). A n
 have been judged right first (`Confirmed`, `Dated`), and choosing a bar or a place in a career saves
 nothing (`Chart`). That each of the four saves just what it should is only tested.
 
+It checks too that every drive to another mile goes through `drive_to` or `look_at` in lens.stet. That
+those two leave the whole sign showing is only tested.
+
 Checked as it runs: that a sign which the page asks about exists, and that a save can be read. One
 that can't is set aside, and she starts afresh.
 
@@ -188,7 +212,16 @@ On Highways 54, 7 and 864: that a career shows its places and total, picks out j
 has each line's ends on the right bars. It can be followed by keyboard and at 360 by 640, grows as
 another tab reads its signs, and leaves the car, the save and a clipped photograph alone.
 
-How the drawings look was only checked by eye.
+On Highway 54: that a double click or tap on either end of any sign in sight stops her at that wall,
+in windows of four shapes, and one does while the car or the picture is moving. A sign stays whole
+through six changes of shape. The keys work after each of the six ways to name a sign, and none of
+the four buttons that relight a year loses it to a second press.
+
+test/forced-colors.mjs reads the built page's pixels in Chromium's two high-contrast themes. It checks
+the bars, frames, pin, band and map, and that the words, icons and marks stand out on each dashboard
+and each page of the notebook. It's a script, since a page test can't force the colors.
+
+How the drawings look was otherwise only checked by eye.
 
 ## The code
 
@@ -205,8 +238,8 @@ promises to keep between versions, as rules/draws.stet does. If the fingerprints
 rules/highway.tests stop matching, mend the code and leave them as they are. A saved date names a
 photograph by its place in the box, so the same goes for the one in rules/photographs.tests.
 
-Of Stet's parts, it uses the look, zoomable, tabs, dialog, combobox, shortcuts and icons. It leaves
-extra/data_table, since the directory and a career are lists to press and the chart is bars on a
-scale, with no columns to sort, and toasts, since a verdict belongs beside what it's about. It leaves
-tooltips, since a bar's record has to stay open on a phone, with its button, and panes, since a
+Of Stet's parts, it uses the look, zoomable, gestures, tabs, dialog, combobox, shortcuts and icons. It
+leaves extra/data_table, since the directory and a career are lists to press and the chart is bars on
+a scale, with no columns to sort, and toasts, since a verdict belongs beside what it's about. It
+leaves tooltips, since a bar's record has to stay open on a phone, with its button, and panes, since a
 photograph and the chart fit on one page with no divider to drag.
