@@ -41,6 +41,7 @@ for windows at least 360 pixels wide.
 - **A sign stays whole when the window changes shape,** with its coat and any half-typed guess, until
   she moves the picture by hand. Turning a phone also scrolls back to it, unless she's down in the
   notebook. A drive never keeps the last zoom.
+- **"Back to today" keeps a zoom that she set by hand** at night, so it leaves her reading that wall.
 - **The keys go on working however she names a sign.** The picture keeps the arrow keys while it has
   the focus, as it does once she has clicked it, so Up and Down don't change the coat then.
 - **A double click relights the same year as one click.** For that, the year's slider takes no click
