@@ -1,11 +1,10 @@
 import test_tabs { BrowserTab, css, wait }
-import ./helpers { clip_photograph, index_of, read_sign, resume, set_out, take_highway, try_year }
+import ./helpers { clip_photograph, read_sign, resume, set_out, take_highway, try_year }
 import ./rules/highway { Highway }
+import ./rules/sample_notes { two_signs }
 import ./rules/simulation { Place }
 
 with test_tabs
-
-const two_signs: List<Place> = [Place { lot: 4, depth: 0 }, Place { lot: 6, depth: 1 }]
 
 fn progress(tab: BrowserTab) -> List<Text> { tab.texts(css(".progress p span")) }
 

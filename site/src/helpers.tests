@@ -1,7 +1,8 @@
+// Working the page and reading it back, for any test that opens it.
 import json
 import test_tabs { BrowserTab, css, open_tab, wait }
 import ./rules/highway { Highway }
-import ./rules/notes { Notes }
+import ./rules/sample_notes { having_read, index_of }
 import ./rules/simulation { Place }
 
 // Few frames are drawn, since a test has no need to watch the car move.
@@ -13,20 +14,12 @@ pub fn set_out() -> BrowserTab {
 
 // Starts on this highway, with these signs already read, and the photographs of these years dated.
 pub fn resume(road: Highway, signs: [Place], dated: [Int] = []) -> BrowserTab {
-  var notes = Notes {}
-  for sign in signs { notes.write(sign, road.layer(sign).stay.business.name) }
-  for year in dated { notes.date(index_of(road, year), year) }
-
+  notes = having_read(road, signs, dated)
   tab = set_out()
   saved = "\{\"route\":{road.number},\"notebooks\":[[{road.number},{json.encode(notes)}]]\}"
   tab.store(:local, "glovebox", saved)
   tab.reload()
   tab
-}
-
-// Where the photograph of this year is in the box.
-pub fn index_of(road: Highway, year: Int) -> Size {
-  road.shoebox.find_where(it => it.year == year) else panic("no photograph of {year}")
 }
 
 pub fn stop_at(tab: BrowserTab, mile: Int) {

@@ -1,7 +1,7 @@
 import test_tabs { BrowserTab, css }
 import ./helpers { read_sign, resume, set_out, take_highway }
 import ./rules/highway { Highway }
-import ./rules/people { Chapter }
+import ./rules/sample_notes { family_signs }
 
 with test_tabs
 
@@ -75,14 +75,13 @@ type Elsewhere = reads_that_sign | leaves_and_returns | goes_to_a_finished_highw
 test "once another tab has overtaken a guess or a visit, nothing of it is left" {
   set_time_limit(120s)
   highway = Highway(54)
-  family = Chapter.all.map(chapter => highway.place_of(chapter))
   (midway, elsewhere) = each(
     (Midway.guessing_wrong, Elsewhere.reads_that_sign),
     (Midway.guessing_wrong, Elsewhere.goes_to_a_finished_highway),
     (Midway.at_the_door, Elsewhere.leaves_and_returns),
     (Midway.at_the_door, Elsewhere.goes_to_a_finished_highway),
   )
-  tab = resume(highway, family)
+  tab = resume(highway, family_signs(highway))
   match midway {
     :guessing_wrong => read_sign(tab, 3, "Top coat", "sage market")
     :at_the_door => tab.click("Knock on the door")

@@ -4,10 +4,9 @@ import ../helpers {
   try_year,
 }
 import ../rules/highway { Highway }
+import ../rules/sample_notes { two_signs }
 
 with test_tabs
-
-const two_signs: List<Place> = [Place { lot: 4, depth: 0 }, Place { lot: 6, depth: 1 }]
 
 fn open_chart(road: Highway, signs: [Place]) -> BrowserTab {
   tab = resume(road, signs)

@@ -2,6 +2,7 @@ import test_tabs { css, wait }
 import ../helpers { read_sign, resume, set_out, take_highway }
 import ../rules/highway { Highway }
 import ../rules/people { Chapter }
+import ../rules/sample_notes { family_signs }
 
 test "following the leads tells the whole story, and ends at the last door" with test_tabs {
   set_time_limit(120s)
@@ -46,7 +47,7 @@ test "the last door stays shut while any one place is missing" with test_tabs {
 test "another tab can't take her to an ending that she hasn't earned" with test_tabs {
   set_time_limit(60s)
   road = Highway(1)
-  tab = resume(road, Chapter.all.map(chapter => road.place_of(chapter)))
+  tab = resume(road, family_signs(road))
   expect tab.has_text(css(".ending"), "Gold Spur Gifts is the one place")
   tab.click("Knock on the door")
   expect tab.has_text(css("dialog"), "August 1958.") and tab.is_visible("Relight 1958")
@@ -56,7 +57,7 @@ test "another tab can't take her to an ending that she hasn't earned" with test_
 
 test "on a phone held sideways, the ending opens at its first words" with test_tabs {
   road = Highway(1)
-  tab = resume(road, Chapter.all.map(chapter => road.place_of(chapter)))
+  tab = resume(road, family_signs(road))
   tab.resize(740, 360)
   tab.click("Knock on the door")
   wait(1s)
@@ -66,7 +67,7 @@ test "on a phone held sideways, the ending opens at its first words" with test_t
 test "a door that another tab took her from doesn't open by itself later" with test_tabs {
   set_time_limit(60s)
   road = Highway(1)
-  tab = resume(road, Chapter.all.map(chapter => road.place_of(chapter)))
+  tab = resume(road, family_signs(road))
   tab.click("Knock on the door")
   take_highway(set_out(), "2")
   take_highway(tab, "1")

@@ -1,6 +1,7 @@
 import test_tabs { BrowserTab, css, wait }
-import ../helpers { clip_photograph, index_of, is_in_sight, resume, set_out, try_year }
+import ../helpers { clip_photograph, is_in_sight, resume, set_out, try_year }
 import ../rules/highway { Highway }
+import ../rules/sample_notes { index_of }
 import ../scene/roofs
 
 with test_tabs

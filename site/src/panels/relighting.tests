@@ -1,7 +1,7 @@
 import test_tabs { BrowserTab, css, wait }
 import ../helpers { are_just, read_sign, resume, set_out, stop_at }
 import ../rules/highway { Highway }
-import ../rules/simulation { Place }
+import ../rules/sample_notes { two_signs }
 import ../rules/story
 
 with test_tabs
@@ -164,7 +164,7 @@ test "relighting starts at the family's place that she's at, and playing skips a
 // Mile 6 was the family's bakery then. She has read the signs on either side of it.
 test "a photograph's night is lit before she has found the family, and doesn't give them away" {
   set_time_limit(60s)
-  tab = resume(Highway(54), [Place { lot: 4, depth: 0 }, Place { lot: 6, depth: 1 }], dated: [1939])
+  tab = resume(Highway(54), two_signs, dated: [1939])
   expect tab.texts(css(".progress p span")) == ["2 of 34 signs read", "1 of 60 years recovered"]
   expect tab.count(css(".band .recovered")) == 1 and tab.count(css(".lead")) == 1
   tab.click("Relight the strip")

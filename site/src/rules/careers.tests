@@ -1,16 +1,11 @@
 import ./records
-
-fn having_read(road: Highway, signs: [Place]) -> List<Bar> {
-  var notes = Notes {}
-  for sign in signs { notes.write(sign, road.layer(sign).stay.business.name) }
-
-  bars_of(road, notes)
-}
+import ./sample_notes { having_read }
 
 // A career in brief, when she has read every wall but those at the `unread` miles.
 fn told(number: Int, name: Str, unread: [Int] = []) -> Text {
   road = Highway(number)
-  bars = having_read(road, road.places().filter(place => not unread.has(place.lot + 1)))
+  signs = road.places().filter(place => not unread.has(place.lot + 1))
+  bars = bars_of(road, having_read(road, signs))
   business = road.directory.first_where(it => it.name == name) else panic("{name} isn't listed")
   career = career_of(bars, business) else return "no career"
   places = career.bars.map(bar => "{bar.place.lot + 1}: {records.years(bar.stay)}")
@@ -57,7 +52,8 @@ fn trails(road: Highway) -> List<List<Place>> {
 
 fn check_career(road: Highway, trail: [Place], unread: [Place]) {
   known = trail.filter(place => not unread.has(place))
-  bars = having_read(road, road.places().filter(place => not unread.has(place)))
+  signs = road.places().filter(place => not unread.has(place))
+  bars = bars_of(road, having_read(road, signs))
   found = career_of(bars, road.layer(trail[0]).stay.business)
   expect (found is not none) == known.any(place => place != trail.last())
   career = found else return

@@ -1,16 +1,10 @@
 import random
-
-fn having_read(road: Highway, signs: [Place]) -> Notes {
-  var notes = Notes {}
-  for sign in signs { notes.write(sign, road.layer(sign).stay.business.name) }
-
-  notes
-}
+import ./sample_notes { having_read, index_of }
 
 // What she's told on Highway 54, about the photograph of `true_year`.
 fn told(signs: [Place], true_year: Int, typed: Str) -> Text {
   road = Highway(54)
-  photograph = road.shoebox.first_where(it => it.year == true_year) else panic("no such photograph")
+  photograph = road.shoebox[index_of(road, true_year)]
   verdict = judge(road, having_read(road, signs), photograph, read_year(typed))
   if verdict == :right { "dated" } else { explain(road, photograph, verdict) }
 }

@@ -1,17 +1,10 @@
+import ./sample_notes { family_signs, having_read }
 import ./trades { Trade }
-
-fn notes_on(road: Highway, found: [Chapter]) -> Notes {
-  var notes = Notes {}
-  for chapter in found {
-    notes.write(road.place_of(chapter), stay_in(road, chapter).business.name)
-  }
-
-  notes
-}
 
 fn open_leads(found: [Chapter]) -> List<Chapter> {
   road = Highway(54)
-  Chapter.all.filter(chapter => has_lead(road, notes_on(road, found), chapter))
+  notes = having_read(road, family_signs(road, found))
+  Chapter.all.filter(chapter => has_lead(road, notes, chapter))
 }
 
 expect open_leads([]) == [:motel]
@@ -26,9 +19,9 @@ test "whatever she has found, there's a lead until she has found it all" {
 
 test "a bearing is taken from a place that she has found" {
   road = Highway(54)
-  expect describe(road, notes_on(road, [:motel]), :expansion)
+  expect describe(road, having_read(road, [road.place_of(:motel)]), :expansion)
     .ends_with("a bakery 6 miles east of the Mirage Lodge.")
-  expect describe(road, notes_on(road, [:kitchen]), :expansion)
+  expect describe(road, having_read(road, [road.place_of(:kitchen)]), :expansion)
     .ends_with("a bakery 3 miles east of her first one.")
 }
 
@@ -36,7 +29,7 @@ test "on every highway, each lead is true of its place" {
   set_time_limit(120s)
   for number in 1..=999 {
     road = Highway(number)
-    notes = notes_on(road, [:motel])
+    notes = having_read(road, [road.place_of(:motel)])
     for chapter in [Chapter.arrival, :motel] {
       place = road.place_of(chapter)
       expect place.depth == 0
@@ -62,7 +55,7 @@ test "on every highway, whoever does as a lead says comes to the family's sign" 
   for number in 1..=999 {
     road = Highway(number)
     for clue in Chapter.all.filter(other => (Int(other) - Int(chapter)).abs() == 1) {
-      notes = notes_on(road, [clue])
+      notes = having_read(road, [road.place_of(clue)])
       expect has_lead(road, notes, chapter)
       lead = describe(road, notes, chapter)
       signs = follow(road, notes, chapter, lead)
@@ -148,7 +141,7 @@ fn between(text: Str, before: Str, after: Str) -> Str {
 
 test "on Highway 98, the clipping doesn't send her to a stranger's wall" {
   road = Highway(98)
-  notes = notes_on(road, [:motel])
+  notes = having_read(road, [road.place_of(:motel)])
   expect follow(road, notes, :aftermath, describe(road, notes, :aftermath))
     == [road.place_of(:aftermath)]
 }
