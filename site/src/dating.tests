@@ -1,14 +1,13 @@
-import test_tabs { BrowserTab, css, wait }
-import ./helpers { clip_photograph, read_sign, resume, set_out, take_highway, try_year }
+import test_tabs { BrowserTab, css }
+import ./helpers {
+  clip_photograph, progress, read_sign, relit_year, resume, set_out, take_highway, try_year,
+  year_verdict,
+}
 import ./rules/highway { Highway }
 import ./rules/sample_notes { two_signs }
 import ./rules/simulation { Place }
 
 with test_tabs
-
-fn progress(tab: BrowserTab) -> List<Text> { tab.texts(css(".progress p span")) }
-
-fn status(tab: BrowserTab) -> Text { tab.texts(css(".clipped [role=status]")).join("") }
 
 test "she reads two signs and dates a photograph" {
   set_time_limit(120s)
@@ -31,7 +30,7 @@ test "she reads two signs and dates a photograph" {
 
   // The count that she was told is out of date now, but only asking again dates it.
   read_sign(tab, 7, "Top coat", "oasis diner")
-  expect status(tab).starts_with("Find these roofs") and tab.count(css(".mark")) == 0
+  expect year_verdict(tab).starts_with("Find these roofs") and tab.count(css(".mark")) == 0
   expect try_year(tab, "1935").contains("Oasis Diner, which wasn't there then")
   expect try_year(tab, "1939") == "That recovers 1939. 1 of 10 photographs dated."
   expect tab.texts(css(".clipped h3")) == ["No. 2 · 1939, miles 5–7"]
@@ -39,7 +38,7 @@ test "she reads two signs and dates a photograph" {
   expect tab.count(css(".ruler")) == 0
 
   tab.click("Relight 1939 at mile 6")
-  expect tab.texts(css(".relighting h2")) == ["1939"]
+  expect relit_year(tab) == "1939"
   expect tab.is_visible("Mile 6: a bakery whose sign you haven't read")
 }
 
@@ -50,7 +49,7 @@ fn check_one_date(tab: BrowserTab) {
   tab.click("Shoebox")
   expect tab.is_visible("1 of 10 photographs dated")
   tab.click("Relight 1939 at mile 6")
-  expect tab.texts(css(".relighting h2")) == ["1939"] and tab.has_text(css(".here"), "Mile 6:")
+  expect relit_year(tab) == "1939" and tab.has_text(css(".here"), "Mile 6:")
 }
 
 test "a date outlasts a reload and a trip to another highway, where nothing is dated" {
@@ -101,10 +100,11 @@ test "a photograph keeps its year and verdict while she turns the pages, and the
   for page in ["Directory", "Chart"] { tab.click(page) }
 
   clip_photograph(tab, road, 1972)
-  expect tab.value("Year of the photograph") == "1950" and status(tab) == answer
+  expect tab.value("Year of the photograph") == "1950" and year_verdict(tab) == answer
   expect tab.attribute(css(".ruler"), "style")?.contains("left: 34.16") == true
   clip_photograph(tab, road, 1939)
-  expect tab.value("Year of the photograph") == "" and status(tab).starts_with("Find these roofs")
+  expect tab.value("Year of the photograph") == ""
+    and year_verdict(tab).starts_with("Find these roofs")
   expect tab.count(css(".ruler")) == 0
 }
 
@@ -122,7 +122,7 @@ test "two tabs can each date a photograph, and one can overtake the other's verd
 
   expect try_year(first, "1971").starts_with("No: ") and first.count(css(".refused")) == 1
   _ = try_year(second, "1972")
-  expect status(first) == "That recovers 1972. 3 of 10 photographs dated."
+  expect year_verdict(first) == "That recovers 1972. 3 of 10 photographs dated."
   expect first.count(css(".refused")) == 0
 }
 

@@ -29,17 +29,10 @@ pub fn stop_at(tab: BrowserTab, mile: Int) {
   wait(2s)
 }
 
-// The letters in the boxes on the dashboard.
-pub fn rubbing(tab: BrowserTab) -> Text {
-  tab.texts(css(".rubbing span")).map(letter => if letter == "" { " " } else { letter }).join("")
-}
-
 pub fn guess(tab: BrowserTab, name: Str) {
   tab.type("Name on the sign", name)
   tab.press("enter")
 }
-
-pub fn verdict(tab: BrowserTab) -> Text { tab.texts(css(".sign [role=status]")).join("") }
 
 pub fn read_sign(tab: BrowserTab, mile: Int, coat: Str, name: Str) {
   stop_at(tab, mile)
@@ -56,7 +49,7 @@ pub fn clip_photograph(tab: BrowserTab, road: Highway, year: Int) {
 pub fn try_year(tab: BrowserTab, typed: Str) -> Text {
   tab.type("Year of the photograph", typed)
   tab.press("enter")
-  tab.texts(css(".clipped [role=status]")).join("")
+  year_verdict(tab)
 }
 
 pub fn take_highway(tab: BrowserTab, number: Str) {
@@ -66,6 +59,31 @@ pub fn take_highway(tab: BrowserTab, number: Str) {
   wait(2s)
 }
 
+pub fn mile_on_map(tab: BrowserTab) -> Text? {
+  tab.attribute(css("[aria-current=location]"), "aria-label")
+}
+
+// The dashboard's heading. It's empty at a wall or at night, when she isn't in the car.
+pub fn mile_in_car(tab: BrowserTab) -> Text { text_of(tab, ".wheel h2") }
+
+// How many signs she has read, and how many years she has recovered.
+pub fn progress(tab: BrowserTab) -> List<Text> { tab.texts(css(".progress p span")) }
+
+pub fn relit_year(tab: BrowserTab) -> Text { text_of(tab, ".relighting h2") }
+
+pub fn chosen_coat(tab: BrowserTab) -> Text { text_of(tab, ".coats [aria-pressed=true]") }
+
+// The letters in the boxes on the dashboard.
+pub fn rubbing(tab: BrowserTab) -> Text {
+  tab.texts(css(".rubbing span")).map(letter => if letter == "" { " " } else { letter }).join("")
+}
+
+pub fn verdict(tab: BrowserTab) -> Text { text_of(tab, ".sign [role=status]") }
+
+pub fn year_verdict(tab: BrowserTab) -> Text { text_of(tab, ".clipped [role=status]") }
+
+fn text_of(tab: BrowserTab, selector: Str) -> Text { tab.texts(css(selector)).join("") }
+
 // Whether the elements of this kind are just those listed. It takes two reads, however many there
 // are.
 pub fn are_just(tab: BrowserTab, kind: Str, listed: [Text]) -> Bool {
@@ -73,6 +91,16 @@ pub fn are_just(tab: BrowserTab, kind: Str, listed: [Text]) -> Bool {
     and (listed.is_empty() or tab.count(css(listed.join(","))) == listed.size)
 }
 
+// Whether all of a sign is in the picture. By default, it's the one that she's reading.
+pub fn shows_whole(tab: BrowserTab, selector: Str = ".studied .ground") -> Bool {
+  (sign, frame) = (tab.bounding_box(css(selector)), tab.bounding_box(css(".windshield")))
+  frame.x <= sign.x
+    and sign.x + sign.width <= frame.x + frame.width
+    and frame.y <= sign.y
+    and sign.y + sign.height <= frame.y + frame.height
+}
+
+// Whether all of this part of the notebook shows, in a window of this height.
 pub fn is_in_sight(tab: BrowserTab, selector: Str, height: Int) -> Bool {
   (box, leaf) = (tab.bounding_box(css(selector)), tab.bounding_box(css(".leaf")))
   box.y >= max(leaf.y, 0.0) - 1.0

@@ -1,5 +1,5 @@
 import test_tabs { BrowserTab, css }
-import ./helpers { read_sign, resume, set_out, take_highway }
+import ./helpers { progress, read_sign, resume, set_out, take_highway }
 import ./rules/highway { Highway }
 import ./rules/sample_notes { family_signs }
 
@@ -51,7 +51,7 @@ test "notes from before the shoebox give all sixty years and six bars, and date 
   tab.store(:local, "glovebox", before_the_shoebox)
   tab.reload()
   expect tab.count(css(".dateline")) == 6 and tab.has_text(css(".ending"), "February 1957.")
-  expect tab.texts(css(".progress p span")) == ["6 of 34 signs read", "60 of 60 years recovered"]
+  expect progress(tab) == ["6 of 34 signs read", "60 of 60 years recovered"]
   tab.click("Chart")
   expect tab.count(css(".bar")) == 6 and tab.count(css(".bar.family")) == 6
   tab.click("Shoebox")

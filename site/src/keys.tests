@@ -1,5 +1,7 @@
 import test_tabs { BrowserTab, css, role, wait }
-import ./helpers { read_sign, resume, rubbing, set_out, stop_at }
+import ./helpers {
+  chosen_coat, mile_in_car, read_sign, relit_year, resume, rubbing, set_out, stop_at,
+}
 import ./rules/highway { Highway }
 
 with test_tabs
@@ -18,7 +20,7 @@ test "the motel can be found and relit with the keyboard alone" {
   tab.type("Name on the sign", "mirage lodge")
   tab.press("enter")
   tab.press("r")
-  expect tab.texts(css(".relighting h2")) == ["1960"]
+  expect relit_year(tab) == "1960"
   tab.press("escape")
   wait(2s)
   expect tab.is_visible("Mile 3") and tab.is_visible("Stop and look")
@@ -28,12 +30,12 @@ test "an arrow that's meant for the picture, the tabs or the slider does just on
   tab = set_out()
   tab.press_in(css(".zoomable-frame"), "right")
   tab.press_in("Family", "right")
-  expect tab.texts(css(".wheel h2")) == ["Mile 2"] and tab.is_visible("County business directory")
+  expect mile_in_car(tab) == "Mile 2" and tab.is_visible("County business directory")
 
   read_sign(tab, 3, "Oldest coat", "mirage lodge")
   tab.click("Relight 1960")
   tab.press_in("Year", "right")
-  expect tab.texts(css(".relighting h2")) == ["1961"] and tab.has_text(css(".here"), "Mile 3:")
+  expect relit_year(tab) == "1961" and tab.has_text(css(".here"), "Mile 3:")
 }
 
 test "Escape closes the suggestions before it takes her back to the car" {
@@ -60,7 +62,7 @@ test "the arrows drive once she has read about them" {
   tab.click("Keys")
   tab.click("Close")
   tab.press("right")
-  expect tab.texts(css(".wheel h2")) == ["Mile 2"]
+  expect mile_in_car(tab) == "Mile 2"
 }
 
 // Each control that has the focus in turn, apart from those that have a use for these arrows.
@@ -82,9 +84,9 @@ test "wherever the focus is, left and right drive, unless that control has a use
   tab.click("Mile 5")
   for_each_control(tab, "[role=tab]", () => {
     tab.press("right")
-    expect tab.texts(css(".wheel h2")) == ["Mile 6"]
+    expect mile_in_car(tab) == "Mile 6"
     tab.press("left")
-    expect tab.texts(css(".wheel h2")) == ["Mile 5"]
+    expect mile_in_car(tab) == "Mile 5"
   })
 }
 
@@ -94,9 +96,9 @@ test "wherever the focus is at a wall, up and down change the coat, with the sam
   stop_at(tab, 3)
   for_each_control(tab, ".zoomable-frame, input, [role=tabpanel]", () => {
     tab.press("down")
-    expect tab.texts(css(".coats [aria-pressed=true]")) == ["1 down"]
+    expect chosen_coat(tab) == "1 down"
     tab.press("up")
-    expect tab.texts(css(".coats [aria-pressed=true]")) == ["Top coat"]
+    expect chosen_coat(tab) == "Top coat"
   })
 }
 
@@ -134,7 +136,7 @@ fn expect_every_key_to_work(tab: BrowserTab) {
 
   for (key, mile) in [("right", "Mile 4"), ("left", "Mile 3")] {
     tab.press(key)
-    expect tab.texts(css(".wheel h2")) == [mile]
+    expect mile_in_car(tab) == mile
   }
 
   for key in ["z", "down"] { tab.press(key) }

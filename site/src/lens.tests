@@ -1,18 +1,11 @@
 import test_tabs { BoundingBox, BrowserTab, css, open_blank_tab, wait }
-import ./helpers { guess, resume, rubbing, set_out, stop_at, verdict }
+import ./helpers {
+  chosen_coat, guess, mile_in_car, mile_on_map, relit_year, resume, rubbing, set_out, shows_whole,
+  stop_at, verdict,
+}
 import ./rules/highway { Highway }
 
 with test_tabs
-
-fn mile(tab: BrowserTab) -> Text? { tab.attribute(css("[aria-current=location]"), "aria-label") }
-
-fn shows_whole(tab: BrowserTab, selector: Str = ".studied .ground") -> Bool {
-  (sign, frame) = (tab.bounding_box(css(selector)), tab.bounding_box(css(".windshield")))
-  frame.x <= sign.x
-    and sign.x + sign.width <= frame.x + frame.width
-    and frame.y <= sign.y
-    and sign.y + sign.height <= frame.y + frame.height
-}
 
 fn pull_up_at(tab: BrowserTab, at: Int) {
   tab.click("Mile {at}")
@@ -47,7 +40,7 @@ test "one double click on a neighbor's sign stops her at that wall" {
   pull_up_at(tab, 5)
   double_click_at(tab, 900.0, 220.0)
   wait(5s)
-  expect mile(tab) == "Mile 6" and shows_whole(tab) and rubbing(tab) == "_ED ME__ D_NU_S"
+  expect mile_on_map(tab) == "Mile 6" and shows_whole(tab) and rubbing(tab) == "_ED ME__ D_NU_S"
   guess(tab, "RED MESA DONUTS")
   expect rubbing(tab) == "RED MESA DONUTS" and verdict(tab).contains("1972–1976")
 }
@@ -60,7 +53,7 @@ test "so does one double tap, on a neighbor's sign or on her own" {
   sign = tab.bounding_box(css("[data-lot='{at - 1}'] .wall"))
   double_tap_at(tab, sign.x + sign.width / 2.0, sign.y + sign.height / 2.0)
   wait(5s)
-  expect mile(tab) == "Mile {at}" and shows_whole(tab) and rubbing(tab) == letters
+  expect mile_on_map(tab) == "Mile {at}" and shows_whole(tab) and rubbing(tab) == letters
 }
 
 // The part of this lot's sign that's in the picture, less a pixel all round.
@@ -74,8 +67,8 @@ fn part_in_sight(tab: BrowserTab, lot: Int) -> BoundingBox? {
 }
 
 fn is_reading_top_coat(tab: BrowserTab, lot: Int) -> Bool {
-  mile(tab) == "Mile {lot + 1}"
-    and tab.texts(css(".coats [aria-pressed=true]")) == ["Top coat"]
+  mile_on_map(tab) == "Mile {lot + 1}"
+    and chosen_coat(tab) == "Top coat"
     and shows_whole(tab, "[data-lot='{lot}'] .studied .ground")
 }
 
@@ -164,7 +157,7 @@ test "a double click only zooms in at night, on the sky, or on the sign that she
   before = tab.bounding_box(css("[data-lot='2']"))
   double_click_at(tab, x, y)
   wait(5s)
-  expect mile(tab) == "Mile 3"
+  expect mile_on_map(tab) == "Mile 3"
     and tab.bounding_box(css("[data-lot='2']")).width > 1.5 * before.width
 }
 
@@ -183,7 +176,7 @@ test "single clicks, short drags and the zoom button don't choose the wall that'
   }
 
   wait(1s)
-  expect tab.texts(css(".wheel h2")) == ["Mile 5"]
+  expect mile_in_car(tab) == "Mile 5"
 
   // The first click brings mile 6's wall under the button.
   tab.resize(959, 360)
@@ -191,7 +184,7 @@ test "single clicks, short drags and the zoom button don't choose the wall that'
   wait(1s)
   tab.double_click("Zoom in")
   wait(5s)
-  expect mile(tab) == "Mile 5"
+  expect mile_on_map(tab) == "Mile 5"
 }
 
 test "the sign stays whole when she turns the phone upright, with her coat and her guess" {
@@ -216,7 +209,7 @@ test "she arrives at the family's place with its sign whole, though she had zoom
   double_click_at(tab, 200.0, 380.0)
   tab.click("Drive to the family's Mirage Lodge")
   wait(5s)
-  expect mile(tab) == "Mile 3" and tab.texts(css(".relighting h2")) == ["1960"]
+  expect mile_on_map(tab) == "Mile 3" and relit_year(tab) == "1960"
   expect shows_whole(tab, "[data-lit='2'] .name")
 }
 
@@ -243,12 +236,12 @@ test "however she came to a sign, it stays whole and large through every change 
   }
 
   wait(5s)
-  expect mile(tab) == "Mile 3" and shows_whole(tab)
+  expect mile_on_map(tab) == "Mile 3" and shows_whole(tab)
   for (width, height) in [
     (360, 740), (3840, 600), (960, 959), (740, 360), (1024, 1366), (1280, 800),
   ] {
     tab.resize(width, height)
-    expect mile(tab) == "Mile 3" and shows_whole(tab) and is_in_window(tab, height)
+    expect mile_on_map(tab) == "Mile 3" and shows_whole(tab) and is_in_window(tab, height)
     (sign, frame) =
       (tab.bounding_box(css(".studied .ground")), tab.bounding_box(css(".windshield")))
     expect sign.width > 0.8 * frame.width or sign.height > 0.6 * frame.height

@@ -1,7 +1,7 @@
 import test_tabs { BrowserTab, css, wait }
 import ../helpers {
-  are_just, clip_photograph, is_in_sight, read_sign, resume, rubbing, set_out, take_highway,
-  try_year,
+  are_just, clip_photograph, is_in_sight, mile_in_car, mile_on_map, read_sign, resume, rubbing,
+  set_out, take_highway, try_year,
 }
 import ../rules/highway { Highway }
 import ../rules/sample_notes { two_signs }
@@ -44,7 +44,7 @@ test "a bar gives its record, and takes her to its coat, even from a relit night
   wait(4s)
   expect rubbing(tab) == "MIRAGE GARAGE"
   expect tab.count(css("[data-lot='4'] .studied:first-child")) == 1
-  expect tab.attribute(css("[aria-current=location]"), "aria-label") == "Mile 5"
+  expect mile_on_map(tab) == "Mile 5"
 }
 
 test "each bar lies over its own years on its own row, and the family's are marked" {
@@ -66,7 +66,7 @@ test "each bar lies over its own years on its own row, and the family's are mark
 test "the arrows go through the bars without driving, and the next stop for Tab is the way there" {
   tab = open_chart(Highway(54), two_signs)
   tab.press_in(css(".mile:nth-child(5) input"), "right")
-  expect record(tab).starts_with("Oasis Diner") and tab.texts(css(".wheel h2")) == ["Mile 1"]
+  expect record(tab).starts_with("Oasis Diner") and mile_in_car(tab) == "Mile 1"
   tab.press("up")
   tab.press("tab")
   tab.press("enter")
@@ -128,13 +128,13 @@ test "pressing a place in a career chooses its bar, and leaves the car and her n
   expect career_shown(tab) == whole and marked(tab) == ["Mile 8"]
   expect tab.is_checked("Mirage Garage, mile 8, 1945–1967")
   expect lines(tab).size == 2 and picks_out(tab, "Mirage Garage", [5, 4])
-  expect tab.texts(css(".wheel h2")) == ["Mile 1"]
+  expect mile_in_car(tab) == "Mile 1"
 
   tab.click("Go to this coat")
   wait(4s)
   expect rubbing(tab) == "MIRAGE GARAGE"
   expect tab.count(css("[data-lot='7'] .studied ~ .coat")) == 2
-  expect tab.attribute(css("[aria-current=location]"), "aria-label") == "Mile 8"
+  expect mile_on_map(tab) == "Mile 8"
   expect saved is not none and tab.stored(:local, "glovebox") == saved
 }
 
@@ -182,7 +182,7 @@ test "a career can be followed by keyboard, and a clipped photograph keeps its y
   expect marked(tab) == ["Mile 4"] and tab.is_focused("Mile 4 1945–1950")
   expect tab.is_visible("No. 2 · Undated") and tab.value("Year of the photograph") == "1950"
   expect tab.texts(css(".clipped .refused")) == [refusal]
-  expect tab.texts(css(".wheel h2")) == ["Mile 1"]
+  expect mile_in_car(tab) == "Mile 1"
 }
 
 test "a career grows as another tab reads its signs, and goes with the highway" {

@@ -1,5 +1,7 @@
-import test_tabs { BrowserTab, css, wait }
-import ../helpers { clip_photograph, is_in_sight, resume, set_out, try_year }
+import test_tabs { css, wait }
+import ../helpers {
+  clip_photograph, is_in_sight, mile_in_car, progress, relit_year, resume, set_out, try_year,
+}
 import ../rules/highway { Highway }
 import ../rules/sample_notes { index_of }
 import ../scene/roofs
@@ -68,7 +70,7 @@ test "only a photograph whose saved date matches it shows its year and miles" {
   expect tab.is_visible("1 of 10 photographs dated")
   expect tab.texts(css(".shoebox h3")).filter(title => not title.ends_with("Undated"))
     == ["No. {right + 1} · 1939, miles 5–7"]
-  expect tab.texts(css(".progress p span")) == ["0 of 34 signs read", "1 of 60 years recovered"]
+  expect progress(tab) == ["0 of 34 signs read", "1 of 60 years recovered"]
 }
 
 // Highway 637 has the largest box.
@@ -119,7 +121,7 @@ test "a photograph can be compared, dated and relit with the keyboard alone" {
   expect tab.is_focused("Year of the photograph")
   for key in ["1", "9", "3", "left", "right", "9", "tab", "tab", "right"] { tab.press(key) }
 
-  expect tab.has_text(css(".entry"), "Skyview Pies") and tab.texts(css(".wheel h2")) == ["Mile 1"]
+  expect tab.has_text(css(".entry"), "Skyview Pies") and mile_in_car(tab) == "Mile 1"
   tab.press("z")
   expect tab.is_visible("Back to the car")
   for key in ["shift+tab", "enter"] { tab.press(key) }
@@ -127,7 +129,7 @@ test "a photograph can be compared, dated and relit with the keyboard alone" {
   expect tab.is_visible("No. 2 · 1939, miles 5–7") and tab.is_focused(css(".clipped"))
   for key in ["tab", "tab", "enter"] { tab.press(key) }
 
-  expect tab.texts(css(".relighting h2")) == ["1939"]
+  expect relit_year(tab) == "1939"
 }
 
 test "nothing that she presses with a photograph in hand makes the page fail" {

@@ -1,5 +1,5 @@
 import test_tabs { BrowserTab, css, wait }
-import ../helpers { guess, rubbing, set_out, stop_at, verdict }
+import ../helpers { guess, mile_on_map, rubbing, set_out, shows_whole, stop_at, verdict }
 
 with test_tabs
 
@@ -60,8 +60,7 @@ test "a tablet that's held upright shows both ends of the sign" {
   tab = set_out()
   tab.resize(1024, 1366)
   stop_at(tab, 1)
-  (sign, frame) = (tab.bounding_box(css(".studied .ground")), tab.bounding_box(css(".windshield")))
-  expect frame.x <= sign.x and sign.x + sign.width <= frame.x + frame.width
+  expect shows_whole(tab)
 }
 
 test "in a window of any shape, she sees the whole sign" {
@@ -74,10 +73,7 @@ test "in a window of any shape, she sees the whole sign" {
     tab.resize(width, height)
     tab.press("z")
     wait(2s)
-    (sign, frame) =
-      (tab.bounding_box(css(".studied .ground")), tab.bounding_box(css(".windshield")))
-    expect frame.x <= sign.x and sign.x + sign.width <= frame.x + frame.width
-    expect frame.y <= sign.y and sign.y + sign.height <= frame.y + frame.height
+    expect shows_whole(tab)
   }
 }
 
@@ -113,6 +109,6 @@ test "wherever she zooms in, the dashboard is about the sign that's nearest the 
     nearest =
       offsets.find_where(offset => offsets.all(other => offset <= other)) else panic("no wall")
     expect tab.count(css("[data-lot='{nearest}'] .studied")) == 1
-    expect tab.attribute(css("[aria-current=location]"), "aria-label") == "Mile {nearest + 1}"
+    expect mile_on_map(tab) == "Mile {nearest + 1}"
   }
 }

@@ -1,5 +1,5 @@
 import test_tabs { BrowserTab, css, wait }
-import ../helpers { are_just, read_sign, resume, set_out, stop_at }
+import ../helpers { are_just, progress, read_sign, relit_year, resume, set_out, stop_at }
 import ../rules/highway { Highway }
 import ../rules/sample_notes { two_signs }
 import ../rules/story
@@ -28,23 +28,21 @@ fn neon(tab: BrowserTab, lot: Int, size: Int) -> Text {
   lit
 }
 
-fn year(tab: BrowserTab) -> Text { tab.texts(css(".relighting h2")).join("") }
-
 test "nothing can be relit until she has found the family" {
   tab = set_out()
   read_sign(tab, 3, "Top coat", "vega curios")
   tab.click("Back to the car")
   wait(2s)
-  expect tab.texts(css(".progress p span")) == ["1 of 34 signs read", "0 of 60 years recovered"]
+  expect progress(tab) == ["1 of 34 signs read", "0 of 60 years recovered"]
   expect not tab.is_visible("Relight the strip")
 
   read_sign(tab, 3, "Oldest coat", "mirage lodge")
   tab.click("Back to the car")
   wait(2s)
-  expect tab.texts(css(".progress p span")) == ["2 of 34 signs read", "17 of 60 years recovered"]
+  expect progress(tab) == ["2 of 34 signs read", "17 of 60 years recovered"]
   expect tab.count(css(".band .recovered")) == 17
   tab.click("Relight the strip")
-  expect year(tab) == "1960"
+  expect relit_year(tab) == "1960"
 }
 
 test "a relit year has that year's businesses, and only the letters that she knows" {
@@ -86,9 +84,9 @@ test "playing runs through the recovered years, and leaving stops it" {
   tab.type("Year", "1966")
   tab.click("Play")
   wait(3s)
-  expect year(tab) == "1968"
+  expect relit_year(tab) == "1968"
   tab.click("Play")
-  expect year(tab) == "1952" and tab.is_visible("Pause")
+  expect relit_year(tab) == "1952" and tab.is_visible("Pause")
   tab.click("Back to today")
   wait(3s)
   expect tab.is_visible("Stop and look") and lit_lots(tab).is_empty()
@@ -135,7 +133,7 @@ test "in each of the sixty years, the strip lights what hung there, as far as sh
       }
     }
 
-    expect year(tab) == "{night}"
+    expect relit_year(tab) == "{night}"
     expect are_just(tab, "[data-lit]", boards) and are_just(tab, ".route .lit", dots)
     expect are_just(tab, ".core [data-letter]", tubes)
 
@@ -149,26 +147,27 @@ test "relighting starts at the family's place that she's at, and playing skips a
   road = Highway(999)
   tab = resume(road, [road.place_of(:kitchen), road.place_of(:aftermath)])
   tab.click("Relight the strip")
-  expect year(tab) == "1974" and tab.has_text(css(".here"), "Mile 6: Blue Moon Freeze")
+  expect relit_year(tab) == "1974" and tab.has_text(css(".here"), "Mile 6: Blue Moon Freeze")
   tab.click("Back to today")
   tab.click("Mile 2")
   tab.click("Relight the strip")
-  expect year(tab) == "1941" and tab.has_text(css(".here"), "Mile 2: Vega Cafe")
+  expect relit_year(tab) == "1941" and tab.has_text(css(".here"), "Mile 2: Vega Cafe")
 
   tab.type("Year", "1945")
   tab.click("Play")
   wait(1s)
-  expect year(tab) == "1969" and tab.is_visible("Drive to the family's Blue Moon Freeze")
+  expect relit_year(tab) == "1969" and tab.is_visible("Drive to the family's Blue Moon Freeze")
 }
 
 // Mile 6 was the family's bakery then. She has read the signs on either side of it.
 test "a photograph's night is lit before she has found the family, and doesn't give them away" {
   set_time_limit(60s)
   tab = resume(Highway(54), two_signs, dated: [1939])
-  expect tab.texts(css(".progress p span")) == ["2 of 34 signs read", "1 of 60 years recovered"]
+  expect progress(tab) == ["2 of 34 signs read", "1 of 60 years recovered"]
   expect tab.count(css(".band .recovered")) == 1 and tab.count(css(".lead")) == 1
   tab.click("Relight the strip")
-  expect year(tab) == "1939" and tab.is_visible("Mile 6: a bakery whose sign you haven't read")
+  expect relit_year(tab) == "1939"
+    and tab.is_visible("Mile 6: a bakery whose sign you haven't read")
   expect [neon(tab, 4, 13), neon(tab, 5, 12), neon(tab, 6, 11)]
     == ["MIRAGE GARAGE", "RA_____ PIE_", "OASIS DINER"]
   for mile in 1..=10 {
@@ -192,11 +191,11 @@ test "playing takes in the photographs' years, and only a place that she has fou
   expect tab.texts(css(".caption button")) == ["Drive to the family's Mirage Lodge"]
   tab.click("Play")
   wait(1s)
-  expect year(tab) == "1972" and tab.count(css(".caption button")) == 0
+  expect relit_year(tab) == "1972" and tab.count(css(".caption button")) == 0
   wait(2s)
-  expect year(tab) == "1985"
+  expect relit_year(tab) == "1985"
   tab.click("Play")
-  expect year(tab) == "1939"
+  expect relit_year(tab) == "1939"
 }
 
 test "relighting starts with what she has at this stop, and prefers the family to a photograph" {
@@ -212,7 +211,7 @@ test "relighting starts with what she has at this stop, and prefers the family t
   tab = resume(road, places.filter(_ => found), dated: [1985, 1939, 1972])
   tab.click("Mile {mile}")
   tab.press("r")
-  expect year(tab) == lit and tab.has_text(css(".here"), "Mile {at}:")
+  expect relit_year(tab) == lit and tab.has_text(css(".here"), "Mile {at}:")
 }
 
 test "a double click relights the year that one click does, and the slider works a second later" {
@@ -222,14 +221,14 @@ test "a double click relights the year that one click does, and the slider works
   tab = resume(road, [road.place_of(:motel)])
   tab.resize(width, height)
   tab.double_click("Relight the strip")
-  expect year(tab) == "1960" and lit_lots(tab).has(2)
+  expect relit_year(tab) == "1960" and lit_lots(tab).has(2)
 
   wait(1s)
   slider = tab.bounding_box("Year")
   tab.point_at("Year", slider.width - 1.0, slider.height / 2.0)
   tab.pointer_down()
   tab.pointer_up()
-  expect year(tab) == "1989" and tab.has_text(css(".relighting"), "the strip stays dark")
+  expect relit_year(tab) == "1989" and tab.has_text(css(".relighting"), "the strip stays dark")
 }
 
 // Brings a button that relights a year under her hand, and returns its target and that year.
@@ -271,18 +270,18 @@ test "whichever button relights a year, the second half of a double click or tap
   tab.point_at("Dashboard", x, y)
   tab.pointer_down()
   tab.pointer_up()
-  expect year(tab) == lit
+  expect relit_year(tab) == lit
 
   wait(600ms)
   tab.finger_down("Dashboard", x, y)
   tab.finger_up()
-  expect year(tab) == lit
+  expect relit_year(tab) == lit
 
   // From then on it takes each press, however quick.
   wait(200ms)
   for (across, chosen) in [(x, "1930"), (x + slider.width - 4.0, "1989")] {
     tab.finger_down("Dashboard", across, y)
     tab.finger_up()
-    expect year(tab) == chosen
+    expect relit_year(tab) == chosen
   }
 }
