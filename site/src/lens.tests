@@ -1,3 +1,4 @@
+// Every way of zooming is tested here, whichever file carries it out.
 import test_tabs { BoundingBox, BrowserTab, css, open_blank_tab, wait }
 import ./helpers {
   chosen_coat, guess, mile_in_car, mile_on_map, relit_year, resume, rubbing, set_out, shows_whole,
@@ -33,6 +34,24 @@ fn phone_on_its_side() -> BrowserTab {
   tab
 }
 
+test "the picture's own zoom button stops her too" {
+  tab = set_out()
+  tab.click("Zoom in")
+  wait(2s)
+  expect rubbing(tab) == "SAG_ MA_KE_"
+}
+
+test "a zoom that's called off halfway leaves her in the car" {
+  tab = set_out()
+  tab.set_frame_rate(10)
+  tab.click("Stop and look")
+  wait(300ms)
+  tab.click("Mile 2")
+  expect tab.is_visible("Stop and look")
+  wait(1s)
+  expect tab.is_visible("Stop and look") and tab.is_disabled("Zoom out")
+}
+
 test "one double click on a neighbor's sign stops her at that wall" {
   set_time_limit(60s)
   tab = set_out()
@@ -66,8 +85,12 @@ fn part_in_sight(tab: BrowserTab, lot: Int) -> BoundingBox? {
   BoundingBox { x: left, y: sign.y - frame.y + 1.0, width: right - left, height: sign.height - 2.0 }
 }
 
+fn is_reading_wall(tab: BrowserTab, lot: Int) -> Bool {
+  tab.count(css("[data-lot='{lot}'] .studied")) == 1 and mile_on_map(tab) == "Mile {lot + 1}"
+}
+
 fn is_reading_top_coat(tab: BrowserTab, lot: Int) -> Bool {
-  mile_on_map(tab) == "Mile {lot + 1}"
+  is_reading_wall(tab, lot)
     and chosen_coat(tab) == "Top coat"
     and shows_whole(tab, "[data-lot='{lot}'] .studied .ground")
 }
@@ -185,6 +208,84 @@ test "single clicks, short drags and the zoom button don't choose the wall that'
   tab.double_click("Zoom in")
   wait(5s)
   expect mile_on_map(tab) == "Mile 5"
+}
+
+test "two double clicks on the next wall along read that wall" {
+  tab = set_out()
+  tab.resize(1920, 900)
+  for _ in 0..2 { double_click_at(tab, 1440.0, 380.0) }
+
+  wait(5s)
+  guess(tab, "skyview rocks")
+  expect verdict(tab).starts_with("Carla Haddad")
+}
+
+// In a window of 1920 by 640, these points across the picture fall on walls and between them.
+const along_the_strip: List<F64> = [20.0, 290.0, 600.0, 1000.0, 1180.0]
+
+fn lot_nearest_the_middle(tab: BrowserTab) -> Size {
+  middle = tab.bounding_box(css(".windshield")).width / 2.0
+  offsets = tab.bounding_boxes(css(".wall")).map(box => (box.x + box.width / 2.0 - middle).abs())
+  offsets.find_where(offset => offsets.all(other => offset <= other)) else panic("no wall")
+}
+
+test "wherever two double clicks fall, the wall that she's reading ends up nearest the middle" {
+  set_time_limit(120s)
+  tab = set_out()
+  tab.resize(1920, 640)
+  mile = each(1, 5, 10)
+  for x in along_the_strip {
+    pull_up_at(tab, mile)
+    for _ in 0..2 { double_click_at(tab, x, 210.0) }
+
+    wait(5s)
+    expect is_reading_wall(tab, lot_nearest_the_middle(tab))
+  }
+}
+
+// Two fingers spread up and down from this point. Unlike a double click, that chooses no wall.
+fn pinch_open_at(tab: BrowserTab, x: F64, y: F64) {
+  picture = css(".windshield")
+  tab.finger_down(picture, x, y - 20.0, finger: 1)
+  tab.finger_down(picture, x, y + 20.0, finger: 2)
+  tab.finger_move(picture, x, y - 80.0, finger: 1)
+  tab.finger_move(picture, x, y + 80.0, finger: 2)
+  for finger in 1..=2 { tab.finger_up(finger: finger) }
+}
+
+test "after a zoom by hand, she's at the wall that it left nearest the middle" {
+  set_time_limit(120s)
+  tab = set_out()
+  tab.resize(1920, 640)
+  (mile, reached) = each((1, [1, 1, 1, 1, 2]), (5, [4, 4, 5, 5, 6]), (10, [9, 9, 10, 10, 10]))
+  for i, x in along_the_strip {
+    pull_up_at(tab, mile)
+    pinch_open_at(tab, x, 210.0)
+    nearest = lot_nearest_the_middle(tab)
+    wait(5s)
+    expect nearest + 1 == reached[i] and is_reading_wall(tab, nearest)
+  }
+}
+
+test "a tablet that's held upright shows both ends of the sign" {
+  tab = set_out()
+  tab.resize(1024, 1366)
+  stop_at(tab, 1)
+  expect shows_whole(tab)
+}
+
+test "in a window of any shape, she sees the whole sign" {
+  set_time_limit(120s)
+  width = each(320, 740, 959, 960, 1280, 1920, 3840)
+  tab = set_out()
+  stop_at(tab, 3)
+  tab.click("Oldest coat")
+  for height in [360, 600, 959, 961, 1366, 2160] {
+    tab.resize(width, height)
+    tab.press("z")
+    wait(2s)
+    expect shows_whole(tab)
+  }
 }
 
 test "the sign stays whole when she turns the phone upright, with her coat and her guess" {
