@@ -1,5 +1,8 @@
 import test_tabs { BrowserTab, css }
-import ./helpers { clip_photograph, progress, read_sign, relit_year, resume, set_out, take_highway, try_year, year_verdict }
+import ./helpers {
+  clip_photograph, progress, read_sign, relit_year, resume, set_out, take_highway, try_year,
+  year_verdict,
+}
 import ./rules/highway { Highway }
 import ./rules/sample_notes { two_signs }
 import ./rules/simulation { Place }

@@ -1,5 +1,7 @@
 import test_tabs { BrowserTab, css, role, wait }
-import ./helpers { chosen_coat, mile_in_car, read_sign, relit_year, resume, rubbing, set_out, stop_at }
+import ./helpers {
+  chosen_coat, mile_in_car, read_sign, relit_year, resume, rubbing, set_out, stop_at,
+}
 import ./rules/highway { Highway }
 
 with test_tabs

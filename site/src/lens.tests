@@ -267,6 +267,54 @@ test "after a zoom by hand, she's at the wall that it left nearest the middle" {
   }
 }
 
+test "dragging the picture over to the next wall stops her there" {
+  set_time_limit(60s)
+  tab = set_out()
+  tab.resize(1920, 640)
+  pull_up_at(tab, 5)
+  tab.click("Zoom in")
+  tab.point_at(css(".windshield"), 1200.0, 60.0)
+  tab.pointer_down()
+  tab.point_at(css(".windshield"), 500.0, 60.0)
+  tab.pointer_up()
+  wait(5s)
+  expect mile_on_map(tab) == "Mile 6" and shows_whole(tab) and rubbing(tab) == "_ED ME__ D_NU_S"
+}
+
+// She has relit 1960 at the motel, and zoomed in by hand.
+fn peer_at_night() -> BrowserTab {
+  road = Highway(54)
+  tab = resume(road, [road.place_of(:motel)])
+  tab.click("Relight the strip")
+  wait(5s)
+  tab.click("Zoom in")
+  wait(2s)
+  tab
+}
+
+test "going back to today keeps a zoom that she set by hand, and leaves her reading that wall" {
+  tab = peer_at_night()
+  picture = css("[aria-label='Old Highway 54']")
+  before = tab.bounding_box(picture)
+  expect before.width == 2.0 * tab.bounding_box(css(".windshield")).width
+  tab.click("Back to today")
+  wait(2s)
+  expect relit_year(tab) == "" and rubbing(tab) == "V_GA _UR__S"
+  expect tab.bounding_box(picture) == before
+}
+
+test "from a zoom at night, Escape takes her to the car, and Z to the whole sign" {
+  tab = peer_at_night()
+  key = each("escape", "z")
+  tab.press(key)
+  wait(2s)
+  if key == "escape" {
+    expect mile_in_car(tab) == "Mile 3" and tab.is_visible("Stop and look")
+  } else {
+    expect rubbing(tab) == "V_GA _UR__S" and shows_whole(tab)
+  }
+}
+
 test "a tablet that's held upright shows both ends of the sign" {
   tab = set_out()
   tab.resize(1024, 1366)

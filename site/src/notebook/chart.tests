@@ -1,5 +1,8 @@
 import test_tabs { BrowserTab, css, wait }
-import ../helpers { are_just, clip_photograph, is_in_sight, mile_in_car, mile_on_map, read_sign, resume, rubbing, set_out, take_highway, try_year }
+import ../helpers {
+  are_just, clip_photograph, is_in_sight, mile_in_car, mile_on_map, read_sign, resume, rubbing,
+  set_out, take_highway, try_year,
+}
 import ../rules/highway { Highway }
 import ../rules/sample_notes { two_signs }
 

@@ -1,5 +1,5 @@
 import test_tabs { css, wait }
-import ../helpers { read_sign, resume, set_out, take_highway }
+import ../helpers { mile_on_map, read_sign, resume, set_out, stop_at, take_highway }
 import ../rules/highway { Highway }
 import ../rules/people { Chapter }
 import ../rules/sample_notes { family_signs }
@@ -35,6 +35,19 @@ test "following the leads tells the whole story, and ends at the last door" with
 
   tab.reload()
   expect tab.count(css("dialog")) == 0 and tab.has_text(css(".ending"), "February 1957.")
+}
+
+test "any of the family's walls offers the last door, until she has knocked" with test_tabs {
+  road = Highway(54)
+  tab = resume(road, family_signs(road))
+  stop_at(tab, 10)
+  tab.click("Go and see Carla")
+  expect tab.name_of(css("dialog")) == "The last door" and mile_on_map(tab) == "Mile 2"
+  tab.click("Close")
+  expect tab.texts(css(".ending h3")) == ["Room 5"]
+  tab.click("Stop and look")
+  wait(2s)
+  expect tab.is_visible("Relight 1984") and not tab.is_visible("Go and see Carla")
 }
 
 test "the last door stays shut while any one place is missing" with test_tabs {

@@ -1,5 +1,7 @@
 import test_tabs { css, wait }
-import ../helpers { clip_photograph, is_in_sight, mile_in_car, progress, relit_year, resume, set_out, try_year }
+import ../helpers {
+  clip_photograph, is_in_sight, mile_in_car, progress, relit_year, resume, set_out, try_year,
+}
 import ../rules/highway { Highway }
 import ../rules/sample_notes { index_of }
 import ../scene/roofs

@@ -1,5 +1,5 @@
 import test_tabs { css, role, wait }
-import ../helpers { guess, rubbing, set_out, stop_at, verdict }
+import ../helpers { guess, read_sign, rubbing, set_out, stop_at, verdict }
 
 with test_tabs
 
@@ -52,6 +52,26 @@ test "a few letters bring up names to pick from" {
   tab.click("Oldest coat")
   guess(tab, "oasis diner")
   expect verdict(tab) == "Edna Gentry, 1934–1938. Moved to mile 7."
+}
+
+test "there are at most six suggestions" {
+  tab = set_out()
+  stop_at(tab, 8)
+  tab.click("1 down")
+  tab.type("Name on the sign", "red")
+  expect tab.texts(css("[role=option]")) == [
+    "RED HAWK GAS", "RED HAWK MALTS", "RED HAWK SALVAGE",
+    "RED MESA DONUTS", "RED MESA GIFTS", "RED MESA SALVAGE",
+  ]
+}
+
+test "a gap in the wrong place is called a gap, in her guess or on the wall" {
+  tab = set_out()
+  read_sign(tab, 8, "1 down", "red mesa donuts")
+  expect verdict(tab) == "RED MESA DONUTS has a gap where the wall has “L”."
+  tab.click("Oldest coat")
+  guess(tab, "eagle tires")
+  expect verdict(tab) == "EAGLE TIRES has “E” where the wall has a gap."
 }
 
 test "two tabs add to the same notes" {

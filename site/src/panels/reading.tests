@@ -1,5 +1,6 @@
 import test_tabs { css, wait }
-import ../helpers { rubbing, set_out, stop_at }
+import ../helpers { chosen_coat, resume, rubbing, set_out, stop_at }
+import ../rules/highway { Highway }
 
 with test_tabs
 
@@ -26,6 +27,19 @@ test "driving off starts the next wall at its top coat" {
   tab.click("Oldest coat")
   stop_at(tab, 1)
   expect rubbing(tab) == "SAG_ MA_KE_"
+}
+
+test "a wall's only coat is called that, and neither Up nor Down changes it" {
+  tab = resume(Highway(3), [])
+  tab.click("Mile 3")
+  expect tab.is_visible("Row of gables · 1 coat of paint")
+  tab.click("Stop and look")
+  wait(2s)
+  expect tab.texts(css(".coats button")) == ["Only coat"] and rubbing(tab) == "__P_Y_ C_U_T"
+  for key in ["up", "down"] {
+    tab.press(key)
+    expect chosen_coat(tab) == "Only coat" and rubbing(tab) == "__P_Y_ C_U_T"
+  }
 }
 
 test "a wall of five coats doesn't push the picture up" {

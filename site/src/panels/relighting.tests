@@ -1,5 +1,7 @@
-import test_tabs { BrowserTab, css, wait }
-import ../helpers { are_just, progress, read_sign, relit_year, resume, set_out, stop_at }
+import test_tabs { BrowserTab, becomes_true, css, wait }
+import ../helpers {
+  are_just, mile_on_map, progress, read_sign, relit_year, resume, set_out, stop_at,
+}
 import ../rules/highway { Highway }
 import ../rules/sample_notes { two_signs }
 import ../rules/story
@@ -90,6 +92,23 @@ test "playing runs through the recovered years, and leaving stops it" {
   tab.click("Back to today")
   wait(3s)
   expect tab.is_visible("Stop and look") and lit_lots(tab).is_empty()
+}
+
+test "Pause holds the year, and so does a click on the slider" {
+  tab = relight_motel()
+  tab.click("Play")
+  expect becomes_true(2s, () => relit_year(tab) == "1962")
+  tab.click("Pause")
+  wait(2s)
+  expect relit_year(tab) == "1962"
+
+  tab.click("Play")
+  tab.point_at("Year", 1.0, tab.bounding_box("Year").height / 2.0)
+  tab.pointer_down()
+  tab.pointer_up()
+  wait(2s)
+  expect relit_year(tab) == "1930" and tab.has_text(css(".relighting"), "the strip stays dark")
+  expect tab.is_visible("Play")
 }
 
 test "a lit sign has its own trade's emblem, and the traffic thins after the bypass" {
@@ -212,6 +231,18 @@ test "relighting starts with what she has at this stop, and prefers the family t
   tab.click("Mile {mile}")
   tab.press("r")
   expect relit_year(tab) == lit and tab.has_text(css(".here"), "Mile {at}:")
+}
+
+test "of two photographs that were taken at her stop, relighting takes the later" {
+  tab = resume(Highway(54), [], dated: [1939, 1945, 1946])
+  for label in ["Mile 5", "Relight the strip"] { tab.click(label) }
+
+  expect relit_year(tab) == "1946" and mile_on_map(tab) == "Mile 5"
+  tab.type("Year", "1945")
+  expect tab.is_visible("Gas rationing · 350 cars a day · 6 open")
+  for label in ["Back to today", "Mile 6", "Relight the strip"] { tab.click(label) }
+
+  expect relit_year(tab) == "1939" and tab.is_visible("The Depression · 600 cars a day · 6 open")
 }
 
 test "a double click relights the year that one click does, and the slider works a second later" {
