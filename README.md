@@ -169,7 +169,7 @@ photograph, knocking at the last door and taking another highway (app.stet). A n
 have been judged right first (`Confirmed`, `Dated`), and choosing a bar or a place in a career saves
 nothing (`Chart`). That each of the four saves just what it should is only tested.
 
-It checks too that every drive to another mile goes through `drive_to` or `look_at` in lens.stet. That
+It checks too that every drive to another mile goes through `drive_to` or `look_at` in steering.stet. That
 those two leave the whole sign showing is only tested.
 
 Checked as it runs: that a sign which the page asks about exists, and that a save can be read. One

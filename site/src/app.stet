@@ -14,6 +14,7 @@ import ./panels/relighting { Relighting }
 import ./panels/route { Route }
 import ./panels/windshield { Windshield }
 import ./rules/notes { Notes }
+import ./steering
 import ./trip
 
 // A name gets into her notes only by being offered, which has it judged.
@@ -33,7 +34,7 @@ claim never uses Storage.set except [
 ]
 
 // Each drive aims the picture afresh, at the road or at the sign that she's stopping for.
-claim never uses trip.drive_to except [lens.drive_to, lens.look_at]
+claim never uses trip.drive_to except [steering.drive_to, steering.look_at]
 
 view Page() {
   var is_leaving = false

@@ -4,6 +4,7 @@ import widgets/shortcuts { Command }
 import ./lens
 import ./night
 import ./panels/relighting
+import ./steering
 import ./trip
 
 type Move = west | east | look | older | newer | name | relight | back | help
@@ -29,8 +30,8 @@ pub fn press(event: KeyEvent) {
   usable = commands.filter(command => lens.is_reading or command.id is not :older | :newer | :name)
   move = @listener.press(event, usable) else return
   match move {
-    :west => lens.drive_to(trip.stop - 1)
-    :east => lens.drive_to(trip.stop + 1)
+    :west => steering.drive_to(trip.stop - 1)
+    :east => steering.drive_to(trip.stop + 1)
     :look => {
       night.end()
       lens.zoom_to_sign()

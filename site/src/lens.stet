@@ -5,6 +5,7 @@ import extra/zoomable { Zoom, Zoomable }
 import ./scene/layout
 import ./journal
 import ./night
+import ./steering
 import ./trip
 
 const closest = 6.0
@@ -12,8 +13,10 @@ const glide_ms = 450.0
 const double_tap_ms = 500.0
 const double_tap_pixels = 40.0
 
-var zoom = Zoom()
+pub var zoom = Zoom()
 var aim = Zoom()
+
+pub live is_gliding = glide.running
 
 // During a glide this goes by where it will end, so the dashboard answers a press at once.
 live scale = if glide.running { @aim.scale } else { @zoom.scale }
@@ -24,6 +27,9 @@ fn visible_width() -> F64? {
   frame = try page.rect(".windshield")
   layout.height * frame.width / max(frame.height, 1.0)
 }
+
+// How far east of the car she's looking, in the scene's units.
+pub fn eye_offset() -> F64? { (@zoom.x - 0.5) * try visible_width() }
 
 fn framing_the_sign() -> Zoom? {
   width = try visible_width()
@@ -36,16 +42,6 @@ pub fn zoom_to_sign() { glide(framing_the_sign() else return) }
 // A glide to nowhere would still hold the picture against her hand until it ended.
 pub fn pull_back() {
   if glide.running or @zoom != Zoom() { glide(Zoom()) }
-}
-
-pub fn drive_to(lot: Int) {
-  pull_back()
-  trip.drive_to(lot)
-}
-
-pub fn look_at(lot: Int) {
-  trip.drive_to(lot)
-  zoom_to_sign()
 }
 
 action glide(to: Zoom) {
@@ -85,18 +81,6 @@ task follow_the_window {
       Window.scroll_into_view("windshield")
     }
   }
-}
-
-// A wide picture shows the neighbors too. If her eye comes to rest on one, she pulls up there.
-task follow_her_eye {
-  run while @is_reading and not glide.running
-  restart on @zoom
-
-  await sleep(300ms)
-  width = visible_width() else return
-  lots_along = ((@zoom.x - 0.5) * width / layout.lot_width).round()
-  lot = (F64(trip.stop) + lots_along).to_int_clamped(0, journal.road.buildings.size - 1)
-  if lot != trip.stop { look_at(lot) }
 }
 
 // The wall that's drawn under the pointer by day, unless she's reading it already.
@@ -145,7 +129,7 @@ pub view Lens(children: view()) {
     latest = @held.take() else return
     if @tapped.take() is some(first) and latest.repeats(first) {
       // While the car is moving, the wall that she aimed at may have slid away by now.
-      look_at((first.wall else latest.wall) else return)
+      steering.look_at((first.wall else latest.wall) else return)
     } else {
       @tapped = Press { ..latest, time: event.time_stamp }
     }
@@ -158,7 +142,7 @@ pub view Lens(children: view()) {
     most={closest}
     index={trip.stop}
     count={journal.road.buildings.size}
-    on.swipe={drive_to(value)}
+    on.swipe={steering.drive_to(value)}
     on.pointermove={_ = @pointers.move(in_window(event))}
     on.pointerup={lift(event)}
     on.pointercancel={@pointers.cancel(event)}

@@ -3,7 +3,6 @@ import icons { Icon }
 import ../dating
 import ../journal
 import ../keys
-import ../lens
 import ../night
 import ../rules/bars { Bar, bars_of }
 import ../rules/building { first_year, last_year }
@@ -12,6 +11,7 @@ import ../rules/records { in_title_case }
 import ../rules/simulation { Place }
 import ../scene/architecture { Shell }
 import ../scene/lettering { emblem }
+import ../steering
 import ../trip
 import ./shoebox { Clipped }
 
@@ -51,7 +51,7 @@ fn choose_on_chart(place: Place) {
 
 fn go_to(place: Place) {
   night.end()
-  lens.look_at(place.lot)
+  steering.look_at(place.lot)
   trip.peel_to(place.depth)
   Window.scroll_into_view("windshield")
 }

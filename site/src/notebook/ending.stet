@@ -1,9 +1,9 @@
 // The end of the trail, once she has found all six places.
 import widgets/dialog { Dialog }
 import ../journal
-import ../lens
 import ../night
 import ../rules/story
+import ../steering
 import ../trip
 import ./key { MotelKey }
 
@@ -22,14 +22,14 @@ pub fn is_due() -> Bool {
 
 pub fn knock() {
   night.end()
-  lens.drive_to(journal.road.place_of(:homecoming).lot)
+  steering.drive_to(journal.road.place_of(:homecoming).lot)
   journal.note_the_visit()
   @is_at_the_door = true
 }
 
 fn see_that_night() {
   @is_at_the_door = false
-  lens.drive_to(journal.road.place_of(:motel).lot)
+  steering.drive_to(journal.road.place_of(:motel).lot)
   night.relight(story.year_of_the_key(journal.road))
   Window.scroll_into_view("windshield")
 }

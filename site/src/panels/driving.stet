@@ -4,6 +4,7 @@ import ../lens
 import ../journal
 import ../night
 import ../rules/story
+import ../steering
 import ../trip
 import ./relighting { YearBand, relight_strip }
 
@@ -17,13 +18,13 @@ pub view Driving() {
         </p>
       </hgroup>
       <div class="pedals">
-        <button disabled={trip.is_at_west_end} on.click={lens.drive_to(trip.stop - 1)}>
+        <button disabled={trip.is_at_west_end} on.click={steering.drive_to(trip.stop - 1)}>
           <Icon name={icons.arrow_left}/>"West"
         </button>
         <button class="primary" on.click={lens.zoom_to_sign()}>
           <Icon name={icons.zoom_in}/>"Stop and look"
         </button>
-        <button disabled={trip.is_at_east_end} on.click={lens.drive_to(trip.stop + 1)}>
+        <button disabled={trip.is_at_east_end} on.click={steering.drive_to(trip.stop + 1)}>
           "East"<Icon name={icons.arrow_right}/>
         </button>
       </div>

@@ -10,6 +10,7 @@ import ../rules/photographs { Photograph }
 import ../rules/records { in_title_case }
 import ../rules/story
 import ../rules/times { era_of }
+import ../steering
 import ../trip
 
 pub fn heyday(stay: Stay) -> Year { (stay.first + stay.last) / 2 }
@@ -20,7 +21,7 @@ pub fn relight_stay(stay: Stay) {
 }
 
 pub fn relight_photograph(photograph: Photograph) {
-  lens.drive_to(photograph.middle())
+  steering.drive_to(photograph.middle())
   night.relight(photograph.year)
 }
 
@@ -37,7 +38,7 @@ pub fn relight_strip() {
   }
 
   chapter = (here else found.last()) else return
-  lens.drive_to(journal.road.place_of(chapter).lot)
+  steering.drive_to(journal.road.place_of(chapter).lot)
   relight_stay(story.stay_in(journal.road, chapter))
 }
 
@@ -91,7 +92,7 @@ view Caption(year: Year) {
 
     // A photograph can light a year in which she hasn't found the family.
     if journal.notebook.has_found(road, chapter) and road.place_of(chapter).lot != trip.stop {
-      <button class="link" on.click={lens.drive_to(road.place_of(chapter).lot)}>
+      <button class="link" on.click={steering.drive_to(road.place_of(chapter).lot)}>
         "Drive to the family's {story.name_in(road, chapter)}"
       </button>
     }

@@ -1,10 +1,10 @@
 // A map of the strip, with a stop for each building, and a dot for each of its signs.
-import ../lens
 import ../rules/simulation { Place }
 import ../scene/architecture { Shell }
 import ../journal
 import ../night
 import ../scene/neon { tube_color }
+import ../steering
 import ../trip
 
 pub view Route() {
@@ -14,7 +14,7 @@ pub view Route() {
         class="plain"
         aria-label="Mile {lot + 1}"
         aria-current={if lot == trip.stop { "location" } else { "false" }}
-        on.click={lens.drive_to(lot)}
+        on.click={steering.drive_to(lot)}
       >
         <svg viewBox="-350 -440 700 450" aria-hidden="true">
           <g class.dark-lot={night.is_on}><Shell trade={building.built_as}/></g>
