@@ -1,17 +1,13 @@
 // How closely she's looking. Zooming in by any means is what stops her to read a wall.
 import page
-import extra/gestures
 import extra/zoomable { Zoom, Zoomable }
 import ./scene/layout
 import ./journal
 import ./night
-import ./steering
 import ./trip
 
 const closest = 6.0
 const glide_ms = 450.0
-const double_tap_ms = 500.0
-const double_tap_pixels = 40.0
 
 pub var zoom = Zoom()
 var aim = Zoom()
@@ -83,58 +79,8 @@ task follow_the_window {
   }
 }
 
-// The wall that's drawn under the pointer by day, unless she's reading it already.
-fn wall_to_choose(event: PointerEvent) -> Size? {
-  if night.is_on { return none }
-  pointer = page.Rect { x: event.client_x, y: event.client_y, width: 1.0, height: 1.0 }
-  for lot in 0..journal.road.buildings.size {
-    if @is_reading and lot == trip.stop { continue }
-    if page.rect(".lot[data-lot='{lot}'] .facade")?.overlaps(pointer) == true { return lot }
-  }
-
-  none
-}
-
-// A gesture begins on the picture and ends on its frame, so both are measured from the window.
-fn in_window(event: PointerEvent) -> PointerEvent {
-  PointerEvent { ..event, x: event.client_x, y: event.client_y }
-}
-
-data Press { x: F64, y: F64, time: F64, wall: Size? }
-
-// gestures.Taps gives up sooner than a slow double click does.
-fn Press.repeats(self, first: Press) -> Bool {
-  @time - first.time <= double_tap_ms and (@x - first.x).hypot(@y - first.y) <= double_tap_pixels
-}
-
-// A double click or tap on a wall stops her there. Anywhere else, it just zooms in.
-pub view Lens(children: view()) {
-  var pointers = gestures.Pointers.new()
-  var held: Press? = none
-  var tapped: Press? = none
-
-  fn press(event: PointerEvent) {
-    if event.button != 0 { return }
-    @pointers.press(in_window(event))
-    @held = Press {
-      x: event.client_x,
-      y: event.client_y,
-      time: event.time_stamp,
-      wall: wall_to_choose(event),
-    }
-  }
-
-  fn lift(event: PointerEvent) {
-    if not @pointers.lift(in_window(event)) { return }
-    latest = @held.take() else return
-    if @tapped.take() is some(first) and latest.repeats(first) {
-      // While the car is moving, the wall that she aimed at may have slid away by now.
-      steering.look_at((first.wall else latest.wall) else return)
-    } else {
-      @tapped = Press { ..latest, time: event.time_stamp }
-    }
-  }
-
+// The picture, for her to zoom and drag by hand. A swipe asks for the next stop.
+pub view Lens(children: view(), on.swipe: Size, ...div) {
   <Zoomable
     label="The roadside"
     fills
@@ -142,12 +88,9 @@ pub view Lens(children: view()) {
     most={closest}
     index={trip.stop}
     count={journal.road.buildings.size}
-    on.swipe={steering.drive_to(value)}
-    on.pointermove={_ = @pointers.move(in_window(event))}
-    on.pointerup={lift(event)}
-    on.pointercancel={@pointers.cancel(event)}
+    on.swipe={on.swipe(value)}
+    ...
   >
-    // This leaves out presses on the frame's own buttons.
-    <div on.pointerdown={press(event)}>children()</div>
+    children()
   </Zoomable>
 }

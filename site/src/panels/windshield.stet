@@ -1,10 +1,12 @@
 // The picture, in a frame that can be swiped and zoomed.
 import page
+import ../double_taps { DoubleTaps }
+import ../journal
 import ../keys
 import ../lens { Lens }
 import ../night
 import ../scene/strip { Strip }
-import ../journal
+import ../steering
 import ../trip
 
 pub view Windshield() {
@@ -13,7 +15,28 @@ pub view Windshield() {
     class="windshield"
     on.keydown={if page.exists(".zoomable-frame:focus") { keys.keep_arrows(event) }}
   >
-    <Lens>
+    <Picture/>
+    <header class.faded={lens.is_reading}>
+      <p class="shield" aria-label="Highway {journal.road.number}">
+        <small>"Old"</small>"{journal.road.number}"
+      </p>
+      <h1>"Signs on the Old Highway"</h1>
+    </header>
+  </section>
+}
+
+// A double click or tap on a wall stops her there. Anywhere else, the lens just zooms in.
+view Picture() {
+  var taps = DoubleTaps()
+
+  <Lens
+    on.swipe={steering.drive_to(value)}
+    on.pointermove={@taps.move(event)}
+    on.pointerup={if @taps.lift(event) is some(lot) { steering.look_at(lot) }}
+    on.pointercancel={@taps.cancel(event)}
+  >
+    // This leaves out presses on the frame's own buttons.
+    <div on.pointerdown={if event.button == 0 { @taps.press(event, wall_to_choose(event)) }}>
       <Strip
         road={journal.road}
         notes={journal.notebook}
@@ -22,12 +45,18 @@ pub view Windshield() {
         studied={if lens.is_reading { trip.place } else { none }}
         night_of={night.year}
       />
-    </Lens>
-    <header class.faded={lens.is_reading}>
-      <p class="shield" aria-label="Highway {journal.road.number}">
-        <small>"Old"</small>"{journal.road.number}"
-      </p>
-      <h1>"Signs on the Old Highway"</h1>
-    </header>
-  </section>
+    </div>
+  </Lens>
+}
+
+// The wall that's drawn under the pointer by day, unless she's reading it already.
+fn wall_to_choose(event: PointerEvent) -> Size? {
+  if night.is_on { return none }
+  pointer = page.Rect { x: event.client_x, y: event.client_y, width: 1.0, height: 1.0 }
+  for lot in 0..journal.road.buildings.size {
+    if lens.is_reading and lot == trip.stop { continue }
+    if page.rect(".lot[data-lot='{lot}'] .facade")?.overlaps(pointer) == true { return lot }
+  }
+
+  none
 }
