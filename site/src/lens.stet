@@ -9,14 +9,31 @@ import ./trip
 const closest = 6.0
 const glide_ms = 450.0
 
+// She's reading at any scale above this. It's just over 1, so the slightest pinch doesn't stop her.
+const reading_scale = 1.02
+
+// A framed sign fills the picture's width, but for this much on each side, in the scene's units.
+const sign_margin = 28.0
+
+// In a narrow picture, framing still has to pass `reading_scale`. In a wide one, it has to stop
+// before the sign is too tall to fit.
+const least_framing_scale = 1.1
+const most_framing_scale = 3.6
+
 pub var zoom = Zoom()
+
+// Where the last glide ended, or will end. Her own hand moves `zoom`, and never this.
 var aim = Zoom()
 
 pub live is_gliding = glide.running
+live has_moved_by_hand = not @is_gliding and @zoom != @aim
 
 // During a glide this goes by where it will end, so the dashboard answers a press at once.
-live scale = if glide.running { @aim.scale } else { @zoom.scale }
-pub live is_reading = @scale > 1.02 and not night.is_on
+live scale = if @is_gliding { @aim.scale } else { @zoom.scale }
+pub live is_reading = @scale > reading_scale and not night.is_on
+
+// A sign that was framed for her stays framed, until she moves the picture by hand.
+pub live keeps_sign_framed = @is_reading and not @has_moved_by_hand
 
 // The picture always shows its full height, so the frame's shape says how much width shows.
 fn visible_width() -> F64? {
@@ -29,15 +46,18 @@ pub fn eye_offset() -> F64? { (@zoom.x - 0.5) * try visible_width() }
 
 fn framing_the_sign() -> Zoom? {
   width = try visible_width()
-  filling = (width / (layout.sign_width + 56.0)).clamp(1.1, 3.6)
-  Zoom(scale: filling, y: (layout.building_line - layout.sign_middle) / layout.height)
+  filling = width / (layout.sign_width + 2.0 * sign_margin)
+  Zoom(
+    scale: filling.clamp(least_framing_scale, most_framing_scale),
+    y: (layout.building_line - layout.sign_middle) / layout.height,
+  )
 }
 
 pub fn zoom_to_sign() { glide(framing_the_sign() else return) }
 
 // A glide to nowhere would still hold the picture against her hand until it ended.
 pub fn pull_back() {
-  if glide.running or @zoom != Zoom() { glide(Zoom()) }
+  if @is_gliding or @zoom != Zoom() { glide(Zoom()) }
 }
 
 action glide(to: Zoom) {
@@ -60,22 +80,13 @@ action glide(to: Zoom) {
   @zoom = @aim
 }
 
-// A sign that was framed for her stays framed, until she moves the picture by hand.
 task follow_the_window {
-  run while @is_reading and (glide.running or @zoom == @aim)
+  run while @keeps_sign_framed
 
   loop {
-    old_width = Window.size().0
     await Window.wait_for(["resize"])
     @aim = framing_the_sign() else return
-    if not glide.running { @zoom = @aim }
-
-    // A phone on its side has to scroll to reach the dashboard, and is still scrolled once it's
-    // turned.
-    dashboard = page.rect(".dashboard") else return
-    if Window.size().0 != old_width and dashboard.y + dashboard.height > 0.0 {
-      Window.scroll_into_view("windshield")
-    }
+    if not @is_gliding { @zoom = @aim }
   }
 }
 

@@ -4,6 +4,7 @@ import ../dating
 import ../journal
 import ../keys
 import ../night
+import ../panels/windshield
 import ../rules/bars { Bar, bars_of }
 import ../rules/building { first_year, last_year }
 import ../rules/careers { Career, Move, career_of }
@@ -53,7 +54,7 @@ fn go_to(place: Place) {
   night.end()
   steering.look_at(place.lot)
   trip.peel_to(place.depth)
-  Window.scroll_into_view("windshield")
+  windshield.bring_into_sight()
 }
 
 pub view ChartPage() {

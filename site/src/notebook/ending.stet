@@ -2,6 +2,7 @@
 import widgets/dialog { Dialog }
 import ../journal
 import ../night
+import ../panels/windshield
 import ../rules/story
 import ../steering
 import ../trip
@@ -31,7 +32,7 @@ fn see_that_night() {
   @is_at_the_door = false
   steering.drive_to(journal.road.place_of(:motel).lot)
   night.relight(story.year_of_the_key(journal.road))
-  Window.scroll_into_view("windshield")
+  windshield.bring_into_sight()
 }
 
 // The notebook's last entry.

@@ -3,6 +3,7 @@ import icons { Icon }
 import ../dating
 import ../journal
 import ../panels/relighting { relight_photograph }
+import ../panels/windshield
 import ../rules/dates
 import ../rules/photographs { Photograph }
 import ../scene/snapshot { Snapshot }
@@ -110,7 +111,7 @@ view Relight(photograph: Photograph) {
     class="relight"
     on.click={
       relight_photograph(photograph)
-      Window.scroll_into_view("windshield")
+      windshield.bring_into_sight()
     }
   >
     <Icon name={icons.moon_star}/>"Relight {photograph.year} at mile {photograph.middle() + 1}"

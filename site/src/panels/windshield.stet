@@ -9,9 +9,27 @@ import ../scene/strip { Strip }
 import ../steering
 import ../trip
 
+const windshield_id = "windshield"
+
+// Where the notebook is below the road, the page may be scrolled past the picture.
+pub fn bring_into_sight() { Window.scroll_into_view(windshield_id) }
+
+// A phone on its side has to scroll to reach the dashboard, and is still scrolled once it's turned.
+// If even the dashboard is out of sight, she's down in the notebook, and is left there.
+task scroll_back_when_turned {
+  run while lens.keeps_sign_framed
+
+  loop {
+    old_width = Window.size().0
+    await Window.wait_for(["resize"])
+    dashboard = page.rect(".dashboard") else return
+    if Window.size().0 != old_width and dashboard.y + dashboard.height > 0.0 { bring_into_sight() }
+  }
+}
+
 pub view Windshield() {
   <section
-    id="windshield"
+    id={windshield_id}
     class="windshield"
     on.keydown={if page.exists(".zoomable-frame:focus") { keys.keep_arrows(event) }}
   >
