@@ -3,7 +3,7 @@ import widgets/dialog { Dialog }
 import widgets/shortcuts { Command }
 import ./lens
 import ./night
-import ./panels/relighting
+import ./relight
 import ./steering
 import ./trip
 
@@ -39,7 +39,7 @@ pub fn press(event: KeyEvent) {
     :older => trip.peel_to(trip.place.depth - 1)
     :newer => trip.peel_to(trip.place.depth + 1)
     :name => Window.focus("name-on-sign")
-    :relight => relighting.relight_strip()
+    :relight => relight.the_strip()
     :back => {
       night.end()
       lens.pull_back()

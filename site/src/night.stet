@@ -2,6 +2,12 @@
 import ./journal
 import ./rules/building { Year, last_year }
 
+// A slow double click takes half a second, and drawing the night can hold it up.
+const settling_time = 700ms
+
+// While the years are playing, each is shown for this long.
+const time_per_year = 700ms
+
 pub var year: Year? = none
 pub var is_playing = false
 
@@ -10,15 +16,13 @@ pub live is_on = @year is not none
 pub live recovered = journal.notebook.recovered_years(journal.road)
 
 // The slider may now be where the button was, so it waits out the rest of a double click or tap.
-pub live is_settling = relight.running
+pub live is_settling = begin.running
 
-pub action relight(chosen: Year) {
+pub action begin(chosen: Year) {
   restart if running
 
   slide_to(chosen)
-
-  // A slow double click takes half a second, and drawing the night can hold it up.
-  await sleep(700ms)
+  await sleep(settling_time)
 }
 
 pub fn slide_to(chosen: Year) {
@@ -45,7 +49,7 @@ task let_years_pass {
   run while @is_playing
 
   while next_year() is some(next) {
-    await sleep(700ms)
+    await sleep(time_per_year)
     @year = next
   }
 

@@ -3,9 +3,10 @@ import widgets/dialog { Dialog }
 import ../journal
 import ../night
 import ../panels/windshield
+import ../relight
+import ../rules/nights
 import ../rules/story
 import ../steering
-import ../trip
 import ./key { MotelKey }
 
 var is_at_the_door = false
@@ -30,8 +31,7 @@ pub fn knock() {
 
 fn see_that_night() {
   @is_at_the_door = false
-  steering.drive_to(journal.road.place_of(:motel).lot)
-  night.relight(story.year_of_the_key(journal.road))
+  relight.go_to(nights.of_the_key(journal.road))
   windshield.bring_into_sight()
 }
 

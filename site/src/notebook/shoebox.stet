@@ -2,9 +2,10 @@
 import icons { Icon }
 import ../dating
 import ../journal
-import ../panels/relighting { relight_photograph }
 import ../panels/windshield
+import ../relight
 import ../rules/dates
+import ../rules/nights
 import ../rules/photographs { Photograph }
 import ../scene/snapshot { Snapshot }
 import ./notebook
@@ -110,7 +111,7 @@ view Relight(photograph: Photograph) {
   <button
     class="relight"
     on.click={
-      relight_photograph(photograph)
+      relight.go_to(nights.of_photograph(photograph))
       windshield.bring_into_sight()
     }
   >

@@ -3,10 +3,11 @@ import icons { Icon }
 import ../lens
 import ../journal
 import ../night
+import ../relight
 import ../rules/story
 import ../steering
 import ../trip
-import ./relighting { YearBand, relight_strip }
+import ./relighting { YearBand }
 
 pub view Driving() {
   <div class="driving">
@@ -46,7 +47,7 @@ view Progress() {
     </p>
     <YearBand/>
     if not night.recovered.is_empty() {
-      <button on.click={relight_strip()}>
+      <button on.click={relight.the_strip()}>
         <Icon name={icons.moon_star}/>"Relight the strip"
       </button>
     } else {

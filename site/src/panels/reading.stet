@@ -5,13 +5,14 @@ import ../journal
 import ../lens
 import ../notebook/ending
 import ../notebook/notebook
+import ../relight
+import ../rules/nights
 import ../rules/records
 import ../rules/simulation { Place }
 import ../rules/weathering
 import ../scene/lettering { emblem }
 import ../trip
 import ./naming { Naming }
-import ./relighting { heyday, relight_stay }
 
 pub view Reading() {
   <div class="reading">
@@ -94,8 +95,9 @@ view Record() {
           "Go and see {journal.road.family.grandchild}"
         </button>
       } else {
-        <button class="small" on.click={relight_stay(stay)}>
-          <Icon name={icons.moon_star}/>"Relight {heyday(stay)}"
+        heyday = nights.heyday(journal.road, chapter)
+        <button class="small" on.click={relight.go_to(heyday)}>
+          <Icon name={icons.moon_star}/>"Relight {heyday.year}"
         </button>
       }
     </div>

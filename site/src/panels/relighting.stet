@@ -2,45 +2,14 @@
 import icons { Icon }
 import ../journal
 import ../keys
-import ../lens
 import ../night
-import ../rules/building { Stay, Year, first_year, last_year }
+import ../rules/building { Year, first_year, last_year }
 import ../rules/people { Chapter }
-import ../rules/photographs { Photograph }
 import ../rules/records { in_title_case }
 import ../rules/story
 import ../rules/times { era_of }
 import ../steering
 import ../trip
-
-pub fn heyday(stay: Stay) -> Year { (stay.first + stay.last) / 2 }
-
-pub fn relight_stay(stay: Stay) {
-  lens.pull_back()
-  night.relight(heyday(stay))
-}
-
-pub fn relight_photograph(photograph: Photograph) {
-  steering.drive_to(photograph.middle())
-  night.relight(photograph.year)
-}
-
-// Lights the heyday of the family's place that she's at, or the year of a photograph taken there.
-// Failing those, it's the latest place that she has found, or else her latest photograph.
-pub fn relight_strip() {
-  found = journal.notebook.found_chapters(journal.road)
-  here = found.first_where(chapter => journal.road.place_of(chapter).lot == trip.stop)
-  dated = journal.dated.sorted_by(it => it.year)
-  taken_here = dated.last_where(it => it.middle() == trip.stop)
-  if here is none and (taken_here is not none or found.is_empty()) {
-    relight_photograph((taken_here else dated.last()) else return)
-    return
-  }
-
-  chapter = (here else found.last()) else return
-  steering.drive_to(journal.road.place_of(chapter).lot)
-  relight_stay(story.stay_in(journal.road, chapter))
-}
 
 pub view Relighting(year: Year) {
   <div class="relighting">
