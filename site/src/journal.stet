@@ -1,6 +1,7 @@
 // What's kept between visits: which highway she's on, and her notes on each that she has driven.
 import json { Json }
 import storage
+import ./rules/bars { bars_of }
 import ./rules/dates { Dated }
 import ./rules/highway { Highway, RouteNumber }
 import ./rules/notes { Confirmed, Notes }
@@ -15,6 +16,7 @@ live route = @glovebox.value.route
 pub live road = Highway(@route)
 pub live notebook = @glovebox.value.notebooks.get(@route) else Notes {}
 pub live dated = @notebook.dated_photographs(@road)
+pub live bars = bars_of(@road, @notebook)
 
 pub fn has_read(place: Place) -> Bool { @notebook.has_read(@road, place) }
 

@@ -1,6 +1,8 @@
 // Starting a drive. Each one aims the picture as well as moving the car.
 import ./journal
 import ./lens
+import ./night
+import ./rules/simulation { Place }
 import ./scene/layout
 import ./trip
 
@@ -15,6 +17,12 @@ pub fn drive_to(lot: Int) {
 pub fn look_at(lot: Int) {
   trip.drive_to(lot)
   lens.zoom_to_sign()
+}
+
+pub fn look_at_coat(place: Place) {
+  night.end()
+  look_at(place.lot)
+  trip.peel_to(place.depth)
 }
 
 // A wide picture shows the neighbors too. If her eye comes to rest on one, she pulls up there.

@@ -1,61 +1,24 @@
-// The chart: a row for each mile, with the years across it.
+// Drawing the chart: a row for each mile, with the years across it.
 import icons { Icon }
+import ../choosing
 import ../dating
 import ../journal
 import ../keys
-import ../night
 import ../panels/windshield
-import ../rules/bars { Bar, bars_of }
+import ../rules/bars { Bar }
 import ../rules/building { first_year, last_year }
-import ../rules/careers { Career, Move, career_of }
+import ../rules/careers { Career, Move }
 import ../rules/records { in_title_case }
-import ../rules/simulation { Place }
 import ../scene/architecture { Shell }
 import ../scene/lettering { emblem }
 import ../steering
-import ../trip
+import ./chart_scrolling as scrolling
 import ./shoebox { Clipped }
-
-live bars = bars_of(journal.road, journal.notebook)
-
-// This is kept here, so that it's still chosen when she turns back to the chart.
-var chosen: Place? = none
-
-live picked = @bars.first_where(bar => bar.place == @chosen)
-live followed = if @picked is some(bar) { career_of(@bars, bar.stay.business) } else { none }
-
-task forget_with_the_road {
-  restart on journal.road.number
-
-  @chosen = none
-}
 
 // How much of the chart's width this many years take up.
 fn percent(years: Int) -> F64 { 100.0 * F64(years) / F64(last_year - first_year + 1) }
 
 fn middle_of(year: Int) -> F64 { percent(year - first_year) + percent(1) / 2.0 }
-
-// In a short window the record would be just out of sight, under the chart.
-fn choose(place: Place) {
-  @chosen = place
-  Window.scroll_into_view("bar-record")
-}
-
-// A career is brought into sight too, but never so far that the chart goes out of it. Under a
-// photograph, a phone has room for just its first row.
-fn choose_on_chart(place: Place) {
-  choose(place)
-  if @followed is none { return }
-  Window.scroll_into_view(if dating.clipped is none { "career" } else { "career-place-0" })
-  Window.scroll_into_view("miles")
-}
-
-fn go_to(place: Place) {
-  night.end()
-  steering.look_at(place.lot)
-  trip.peel_to(place.depth)
-  windshield.bring_into_sight()
-}
 
 pub view ChartPage() {
   <div class="spread">
@@ -72,7 +35,12 @@ view Chart() {
     <div class="decades" aria-hidden="true">
       for year in first_year..=last_year by 10 { <span>"{year}"</span> }
     </div>
-    <div id="miles" class="miles" role="radiogroup" aria-label="Signs that you've read">
+    <div
+      id={scrolling.miles_id}
+      class="miles"
+      role="radiogroup"
+      aria-label="Signs that you've read"
+    >
       for lot, building in journal.road.buildings key lot {
         <div class="mile">
           <b>"{lot + 1}"</b>
@@ -80,7 +48,7 @@ view Chart() {
             <Shell trade={building.built_as}/>
           </svg>
           <div class="years">
-            for bar in @bars {
+            for bar in journal.bars {
               if bar.place.lot == lot { <SignBar bar={bar}/> }
             }
             for photograph in journal.dated key photograph.year {
@@ -98,14 +66,14 @@ view Chart() {
       if dating.entered is some(year) {
         <div class="overlay"><i class="ruler" style.left="{middle_of(year)}%"></i></div>
       }
-      if @followed is some(career) {
+      if choosing.career is some(career) {
         <div class="overlay moves">
           for move in career.moves key move.from.place { <MoveLine move={move}/> }
         </div>
       }
     </div>
     <Record/>
-    if @followed is some(career) { <CareerPlaces career={career}/> }
+    if choosing.career is some(career) { <CareerPlaces career={career}/> }
   </section>
 }
 
@@ -114,7 +82,7 @@ view SignBar(bar: Bar) {
   stay = bar.stay
   years = stay.last - stay.first + 1
   label = "{in_title_case(stay.business.name)}, mile {bar.place.lot + 1}, {records.years(stay)}"
-  is_picked_out = @chosen != bar.place and @followed?.bars.has(bar) == true
+  is_picked_out = choosing.is_same_business(bar)
 
   <label
     class="bar"
@@ -131,8 +99,11 @@ view SignBar(bar: Bar) {
       aria-description={
         if is_picked_out { some("The same business as the chosen bar") } else { none }
       }
-      checked={@chosen == bar.place}
-      on.change={choose_on_chart(bar.place)}
+      checked={choosing.is_chosen(bar)}
+      on.change={
+        choosing.choose(bar)
+        scrolling.show_record_and_career()
+      }
       on.keydown={keys.keep_arrows(event)}
     />
     <span><Icon name={emblem(stay.business.trade)}/></span>
@@ -161,31 +132,45 @@ view MoveLine(move: Move) {
 }
 
 view Record() {
-  <div id="bar-record" class="entry">
+  <div id={scrolling.record_id} class="entry">
     <p role="status">
-      if @picked is some(bar) {
+      if choosing.chosen_bar is some(bar) {
         <strong>{in_title_case(bar.stay.business.name)}</strong>
         ", mile {bar.place.lot + 1}. {bar.stay.owner}, {records.years(bar.stay)}. "
         {records.fate(bar.stay, journal.road.bypass_year)}
-      } else if @bars.is_empty() {
+      } else if journal.bars.is_empty() {
         "Each sign that you read goes here, on its mile's row and over its years."
       } else {
         "Choose a bar for its record. The family's are dark green, and a red pin is a dated photograph."
       }
     </p>
-    if @picked is some(bar) {
-      <button class="small" on.click={go_to(bar.place)}>"Go to this coat"</button>
+    if choosing.chosen_bar is some(bar) {
+      <button
+        class="small"
+        on.click={
+          steering.look_at_coat(bar.place)
+          windshield.bring_into_sight()
+        }
+      >
+        "Go to this coat"
+      </button>
     }
   </div>
 }
 
 // The total's wording goes by the whole highway, so it doesn't hint at whose an unread sign is.
 view CareerPlaces(career: Career) {
-  <section id="career" class="career" aria-label="Career">
+  <section id={scrolling.career_id} class="career" aria-label="Career">
     <ol>
       for i, bar in career.bars {
-        <li id="career-place-{i}">
-          <button aria-current={@chosen == bar.place} on.click={choose(bar.place)}>
+        <li id={if i == 0 { scrolling.first_place_id }}>
+          <button
+            aria-current={choosing.is_chosen(bar)}
+            on.click={
+              choosing.choose(bar)
+              scrolling.show_record()
+            }
+          >
             <strong>"Mile {bar.place.lot + 1}"</strong>
             " {records.years(bar.stay)}"
           </button>
@@ -194,7 +179,7 @@ view CareerPlaces(career: Career) {
     </ol>
     <p>
       "{career.years.with_noun("year", "years")} in all"
-      if @bars.size < journal.road.places().size { ", from the signs that you've read" }
+      if journal.bars.size < journal.road.places().size { ", from the signs that you've read" }
     </p>
   </section>
 }

@@ -5,6 +5,7 @@ import ../helpers {
 }
 import ../rules/highway { Highway }
 import ../rules/sample_notes { two_signs }
+import ../rules/simulation { Place }
 
 with test_tabs
 
