@@ -75,7 +75,7 @@ async function checkChart(tab, device) {
   await resume(tab, device, everything);
   await tab.click("Chart");
   const bars = await tab.boxes(".bar");
-  const [plain, paper] = [await photographWithout(tab, ".mark"), await photographWithout(tab, ".bar, .mark")];
+  const [plain, paper] = [await photographWithout(tab, ".pin"), await photographWithout(tab, ".bar, .pin")];
 
   // These look just above a bar's emblem.
   const hasEdge = (bar, x) => steps(x - 1, x + 1).some(at => contrasts(plain(at, bar.y + 2), paper(at, bar.y + 2)));
@@ -89,7 +89,7 @@ async function checkChart(tab, device) {
 
   await tab.click("Rainbow Pies, mile 9, 1946–1951, the family's");
   const colorAt = await tab.photograph();
-  const [rows, [pin]] = [await tab.boxes(".years"), await tab.boxes(".mark")];
+  const [rows, [pin]] = [await tab.boxes(".years"), await tab.boxes(".pin")];
   const crossed = where(rows, row => isRed(colorAt(middle(pin)[0], row.y + 4)));
   expect("miles with the red pin", crossed.map(lot => lot + 1), [5, 6, 7]);
 

@@ -30,11 +30,11 @@ test "she reads two signs and dates a photograph" {
 
   // The count that she was told is out of date now, but only asking again dates it.
   read_sign(tab, 7, "Top coat", "oasis diner")
-  expect year_verdict(tab).starts_with("Find these roofs") and tab.count(css(".mark")) == 0
+  expect year_verdict(tab).starts_with("Find these roofs") and tab.count(css(".pin")) == 0
   expect try_year(tab, "1935").contains("Oasis Diner, which wasn't there then")
   expect try_year(tab, "1939") == "That recovers 1939. 1 of 10 photographs dated."
   expect tab.texts(css(".clipped h3")) == ["No. 2 · 1939, miles 5–7"]
-  expect tab.count(css(".bar")) == 2 and tab.count(css(".mark")) == 1
+  expect tab.count(css(".bar")) == 2 and tab.count(css(".pin")) == 1
   expect tab.count(css(".ruler")) == 0
 
   tab.click("Relight 1939 at mile 6")

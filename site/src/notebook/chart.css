@@ -6,7 +6,7 @@
 .decades span { flex: 1; padding-left: 2px; border-left: 1px solid #b9a782 }
 
 .miles { position: relative; isolation: isolate; border-top: 1px solid #b9a782 }
-.mile { display: flex; align-items: center; height: 1.6rem; border-bottom: 1px solid #d6c7a6 }
+.mile { display: flex; align-items: center; height: var(--row-height); border-bottom: 1px solid #d6c7a6 }
 .mile b { width: 1.1rem; padding-right: 0.2rem; font-size: 0.72rem; text-align: right }
 .mile > svg { width: calc(var(--margin) - 1.1rem); height: 100%; background: #a9c6bd }
 
@@ -36,7 +36,7 @@
 .brief input { z-index: 5; left: calc(50% - 0.5rem); width: 1rem }
 
 /* The chosen business's other bars. Only the frame is raised, so a pin still shows on them. */
-.picked-out::after {
+.same-business::after {
   content: ""; position: absolute; inset: -2px min(-2px, 50% - 0.6rem); z-index: 4; border: 2px solid #fffdf5; border-radius: 4px;
   outline: 2px dashed #2a211d; outline-offset: -2px; pointer-events: none;
 }
@@ -58,12 +58,12 @@
 .ruler { position: absolute; inset-block: 0; border-left: 2px dotted #27507a; translate: -50% }
 
 /* A dated photograph is a pin through its three rows, at its year. It passes under the emblems. */
-.mark {
-  position: absolute; top: 0; z-index: 1; width: 2px; height: calc(3 * 1.6rem - 1px);
+.pin {
+  position: absolute; top: 0; z-index: 1; width: 2px; height: calc(3 * var(--row-height) - 1px);
   background: #c8402c; translate: -50%; pointer-events: none;
 }
 
-.mark::before { content: ""; position: absolute; top: -3px; left: -2px; width: 6px; height: 6px; border-radius: 50%; background: inherit }
+.pin::before { content: ""; position: absolute; top: -3px; left: -2px; width: 6px; height: 6px; border-radius: 50%; background: inherit }
 
 /* A move is an arrow over the bars, edged in white to show on the family's too. */
 .moves { z-index: 6 }

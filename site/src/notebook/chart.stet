@@ -8,6 +8,7 @@ import ../panels/windshield
 import ../rules/bars { Bar }
 import ../rules/building { first_year, last_year }
 import ../rules/careers { Career, Move }
+import ../rules/photographs { Photograph }
 import ../rules/records { in_title_case }
 import ../scene/architecture { Shell }
 import ../scene/lettering { emblem }
@@ -15,10 +16,19 @@ import ../steering
 import ./chart_scrolling as scrolling
 import ./shoebox { Clipped }
 
+// A row's height, which chart.css gets as --row-height.
+const row_rems = 1.6
+
+// A move is drawn in sixteenths of a rem. Its rows are rounded to those, and then fitted to the
+// chart.
+const row_units = (16.0 * row_rems).round()
+
+fn middle_of_row(lot: Size) -> F64 { (F64(lot) + 0.5) * row_units }
+
 // How much of the chart's width this many years take up.
 fn percent(years: Int) -> F64 { 100.0 * F64(years) / F64(last_year - first_year + 1) }
 
-fn middle_of(year: Int) -> F64 { percent(year - first_year) + percent(1) / 2.0 }
+fn middle_of_year(year: Int) -> F64 { percent(year - first_year) + percent(1) / 2.0 }
 
 pub view ChartPage() {
   <div class="spread">
@@ -31,7 +41,7 @@ view Chart() {
   // Choosing a bar, or following its business, changes nothing in her notes.
   claim never uses Storage.set
 
-  <section class="chart" aria-label="Chart">
+  <section class="chart" aria-label="Chart" style.--row-height="{row_rems}rem">
     <div class="decades" aria-hidden="true">
       for year in first_year..=last_year by 10 { <span>"{year}"</span> }
     </div>
@@ -52,19 +62,13 @@ view Chart() {
               if bar.place.lot == lot { <SignBar bar={bar}/> }
             }
             for photograph in journal.dated key photograph.year {
-              if photograph.lot != lot { continue }
-              <i
-                class="mark"
-                role="img"
-                aria-label="Photograph of {photograph.dateline()}"
-                style.left="{middle_of(photograph.year)}%"
-              ></i>
+              if photograph.lot == lot { <Pin photograph={photograph}/> }
             }
           </div>
         </div>
       }
       if dating.entered is some(year) {
-        <div class="overlay"><i class="ruler" style.left="{middle_of(year)}%"></i></div>
+        <div class="overlay"><i class="ruler" style.left="{middle_of_year(year)}%"></i></div>
       }
       if choosing.career is some(career) {
         <div class="overlay moves">
@@ -82,12 +86,12 @@ view SignBar(bar: Bar) {
   stay = bar.stay
   years = stay.last - stay.first + 1
   label = "{in_title_case(stay.business.name)}, mile {bar.place.lot + 1}, {records.years(stay)}"
-  is_picked_out = choosing.is_same_business(bar)
+  is_same_business = choosing.is_same_business(bar)
 
   <label
     class="bar"
     class.family={bar.is_family}
-    class.picked-out={is_picked_out}
+    class.same-business={is_same_business}
     class.brief={years < 4}
     style.left="{percent(stay.first - first_year)}%"
     style.width="{percent(years)}%"
@@ -97,7 +101,7 @@ view SignBar(bar: Bar) {
       name="bar"
       aria-label={if bar.is_family { "{label}, the family's" } else { label }}
       aria-description={
-        if is_picked_out { some("The same business as the chosen bar") } else { none }
+        if is_same_business { some("The same business as the chosen bar") } else { none }
       }
       checked={choosing.is_chosen(bar)}
       on.change={
@@ -110,16 +114,26 @@ view SignBar(bar: Bar) {
   </label>
 }
 
+// It starts on the row of the photograph's first mile, and hangs down over the other two.
+view Pin(photograph: Photograph) {
+  <i
+    class="pin"
+    role="img"
+    aria-label="Photograph of {photograph.dateline()}"
+    style.left="{middle_of_year(photograph.year)}%"
+  ></i>
+}
+
 // One bar ends just where the next begins, so a straight line would be upright, like a pin. This
-// swings out of the one and back into the other. Each row is 26 units tall.
+// swings out of the one and back into the other.
 view MoveLine(move: Move) {
   (from, to) = (move.from.place.lot, move.to.place.lot)
-  (start, end) = (26 * from + 13, 26 * to + 13)
+  (start, end) = (middle_of_row(from), middle_of_row(to))
   curve = "M0 {start} C30 {start} -36 {end} -7 {end}"
 
   <svg
     class="move"
-    viewBox="-1 0 2 {26 * journal.road.buildings.size}"
+    viewBox="-1 0 2 {F64(journal.road.buildings.size) * row_units}"
     preserveAspectRatio="none"
     role="img"
     aria-label="Moved from mile {from + 1} to mile {to + 1}"

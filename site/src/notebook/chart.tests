@@ -85,14 +85,14 @@ test "a bar stays chosen while she turns the pages, but not on another highway" 
   expect tab.count(css(".bar")) == 0 and not tab.is_visible("Go to this coat")
 }
 
-test "a dated photograph is marked at its year, across its three miles" {
+test "a dated photograph is pinned at its year, across its three miles" {
   tab = resume(Highway(54), two_signs, dated: [1939])
   tab.click("Chart")
-  expect tab.name_of(css(".mark")) == "Photograph of 1939, miles 5–7"
-  (rows, mark) = (tab.bounding_boxes(css(".years")), tab.bounding_box(css(".mark")))
-  expect (1930.0 + 60.0 * (mark.x + mark.width / 2.0 - rows[0].x) / rows[0].width).floor() == 1939.0
-  expect rows.find_where(row => row.overlaps(mark)) == 4
-  expect rows.count(row => row.overlaps(mark)) == 3
+  expect tab.name_of(css(".pin")) == "Photograph of 1939, miles 5–7"
+  (rows, pin) = (tab.bounding_boxes(css(".years")), tab.bounding_box(css(".pin")))
+  expect (1930.0 + 60.0 * (pin.x + pin.width / 2.0 - rows[0].x) / rows[0].width).floor() == 1939.0
+  expect rows.find_where(row => row.overlaps(pin)) == 4
+  expect rows.count(row => row.overlaps(pin)) == 3
 }
 
 fn full_chart(number: Int) -> BrowserTab {
@@ -108,10 +108,11 @@ fn lines(tab: BrowserTab) -> List<Text> {
   List.filled_by(tab.count(css(".move")), i => tab.name_of(css(".move:nth-child({i + 1})")))
 }
 
-// Whether the bars that are picked out are just this business's at these miles.
-fn picks_out(tab: BrowserTab, name: Str, miles: [Int]) -> Bool {
-  listed = miles.map(mile => ".picked-out [aria-description][aria-label^='{name}, mile {mile},']")
-  are_just(tab, ".picked-out", listed)
+// Whether the bars with a dashed frame are just this business's at these miles.
+fn frames_others(tab: BrowserTab, name: Str, miles: [Int]) -> Bool {
+  listed =
+    miles.map(mile => ".same-business [aria-description][aria-label^='{name}, mile {mile},']")
+  are_just(tab, ".same-business", listed)
 }
 
 test "pressing a place in a career chooses its bar, and leaves the car and her notes alone" {
@@ -121,14 +122,14 @@ test "pressing a place in a career chooses its bar, and leaves the car and her n
   tab.click("Mirage Garage, mile 4, 1940–1944")
   expect career_shown(tab) == whole and marked(tab) == ["Mile 4"]
   expect lines(tab) == ["Moved from mile 5 to mile 4", "Moved from mile 4 to mile 8"]
-  expect picks_out(tab, "Mirage Garage", [5, 8])
+  expect frames_others(tab, "Mirage Garage", [5, 8])
 
   tab.click("Mile 8 1945–1967")
   wait(4s)
   expect record(tab) == "Mirage Garage, mile 8. Otis Yazzie, 1945–1967. Starved by the interstate."
   expect career_shown(tab) == whole and marked(tab) == ["Mile 8"]
   expect tab.is_checked("Mirage Garage, mile 8, 1945–1967")
-  expect lines(tab).size == 2 and picks_out(tab, "Mirage Garage", [5, 4])
+  expect lines(tab).size == 2 and frames_others(tab, "Mirage Garage", [5, 4])
   expect mile_in_car(tab) == "Mile 1"
 
   tab.click("Go to this coat")
@@ -143,7 +144,7 @@ test "the family's businesses aren't all one" {
   tab = full_chart(54)
   tab.click("Rainbow Pies, mile 9, 1946–1951, the family's")
   expect career_shown(tab) == "Mile 6 1937–1945; Mile 9 1946–1951; 15 years in all"
-  expect lines(tab) == ["Moved from mile 6 to mile 9"] and picks_out(tab, "Rainbow Pies", [6])
+  expect lines(tab) == ["Moved from mile 6 to mile 9"] and frames_others(tab, "Rainbow Pies", [6])
   expect tab.count(css(".family [aria-label^='Rainbow Pies']")) == 2
   expect tab.count(css(".bar.family")) == 6
 }
@@ -154,7 +155,8 @@ test "a business that never moved has no career, though its owner kept one that 
   expect career_shown(tab) == "Mile 5 1947–1951; Mile 9 1952–1975; 29 years in all"
   expect record(tab).contains("Ida Ortega") and lines(tab) == ["Moved from mile 5 to mile 9"]
   tab.click(css("[aria-label^='Yucca Tires, mile 6']"))
-  expect record(tab).contains("Ida Ortega") and tab.count(css(".career, .move, .picked-out")) == 0
+  expect record(tab).contains("Ida Ortega")
+    and tab.count(css(".career, .move, .same-business")) == 0
 }
 
 test "a place that was kept for one year counts as one" {
@@ -191,17 +193,17 @@ test "a career grows as another tab reads its signs, and goes with the highway" 
   tab = open_chart(Highway(54), two_signs)
   tab.click("Mirage Garage, mile 5, 1933–1939")
   expect career_shown(tab) == "Mile 5 1933–1939; 7 years in all, from the signs that you've read"
-  expect lines(tab).is_empty() and picks_out(tab, "Mirage Garage", [])
+  expect lines(tab).is_empty() and frames_others(tab, "Mirage Garage", [])
 
   tab.focus("Mile 5 1933–1939")
   other = resume(Highway(54), Highway(54).places().filter(place => place.lot != 3))
   expect career_shown(tab)
     == "Mile 5 1933–1939; Mile 8 1945–1967; 30 years in all, from the signs that you've read"
   expect tab.is_focused("Mile 5 1933–1939")
-  expect lines(tab).is_empty() and picks_out(tab, "Mirage Garage", [8])
+  expect lines(tab).is_empty() and frames_others(tab, "Mirage Garage", [8])
 
   take_highway(other, "43")
-  expect tab.count(css(".career, .move, .picked-out")) == 0
+  expect tab.count(css(".career, .move, .same-business")) == 0
 }
 
 test "on a phone, each place of the longest career can be read and pressed under the chart" {
