@@ -15,13 +15,9 @@ pub live career = if @chosen_bar is some(bar) {
   none
 }
 
-task forget_with_the_road {
-  restart on journal.road.number
-
-  @chosen = none
-}
-
 pub fn choose(bar: Bar) { @chosen = bar.place }
+
+pub fn clear() { @chosen = none }
 
 pub fn is_chosen(bar: Bar) -> Bool { @chosen == bar.place }
 

@@ -3,13 +3,11 @@
 import ./journal
 import ./rules/dates { Verdict, confirm, judge, read_year }
 
-data Clip { route: Int, index: Size }
-
-var clip: Clip? = none
+// Its place in the shoebox.
+pub var clipped: Size? = none
 var told: Verdict? = none
 pub var typed = ""
 
-pub live clipped = if @clip?.route == journal.road.number { @clip?.index } else { none }
 pub live entered = read_year(@typed)
 
 // Once she reads a sign that changes the answer, the old one goes.
@@ -20,19 +18,13 @@ pub live verdict = if @clipped is some(index)
   none
 }
 
-task forget_with_the_road {
-  restart on journal.road.number
-
-  unclip()
-}
-
 pub fn clip_on(index: Size) {
   if index != @clipped { enter("") }
-  @clip = Clip { route: journal.road.number, index }
+  @clipped = index
 }
 
 pub fn unclip() {
-  @clip = none
+  @clipped = none
   enter("")
 }
 

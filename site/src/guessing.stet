@@ -10,7 +10,9 @@ pub data Attempt { route: Int, place: Place, name: Text, verdict: Verdict }
 
 var latest: Attempt? = none
 
-// A verdict is only shown beside the sign that it was about, and until that's been read.
+// A verdict is only shown beside the sign that it was about, and until that's been read. It's there
+// again when she comes back, even from another highway, so detour.stet doesn't forget it, and it
+// needs the route as well as the place to know its sign.
 pub live attempt = if @latest?.place == trip.place
     and @latest?.route == journal.road.number
     and not journal.has_read(trip.place) {

@@ -11,13 +11,6 @@ import ./key { MotelKey }
 
 var is_at_the_door = false
 
-// Another tab can take her to a different highway, which ends the visit.
-task leave_with_the_road {
-  restart on journal.road.number
-
-  @is_at_the_door = false
-}
-
 pub fn is_due() -> Bool {
   journal.notebook.is_complete(journal.road) and not journal.notebook.has_knocked
 }
@@ -29,8 +22,10 @@ pub fn knock() {
   @is_at_the_door = true
 }
 
+pub fn leave_the_door() { @is_at_the_door = false }
+
 fn see_that_night() {
-  @is_at_the_door = false
+  leave_the_door()
   relight.go_to(nights.of_the_key(journal.road))
   windshield.bring_into_sight()
 }
@@ -52,15 +47,15 @@ pub view Ending() {
 }
 
 pub view LastDoor() {
-  // Another tab may have moved her to a highway whose ending she hasn't earned.
+  // The ending goes by her notes, which another tab may have changed or cleared.
   if not @is_at_the_door or not journal.notebook.has_knocked { return }
 
-  <Dialog class="light last-door" aria-label="The last door" on.close={@is_at_the_door = false}>
+  <Dialog class="light last-door" aria-label="The last door" on.close={leave_the_door()}>
     <div class="visit" tabindex="-1" autofocus>
       <MotelKey road={journal.road}/>
       <Epilogue/>
       <footer>
-        <button on.click={@is_at_the_door = false}>"Close"</button>
+        <button on.click={leave_the_door()}>"Close"</button>
         <button class="primary" on.click={see_that_night()}>
           "Relight {story.year_of_the_key(journal.road)}"
         </button>
