@@ -135,7 +135,7 @@ answer, keeping her notes in the browser (see Limits), and finishing without a p
 4. **The family has six signs, whose years follow on from 1930 to 1989** with no gap and no overlap
    (`Highway`). Whose names are on them, and that they're on six different walls, are only tested.
 5. **A name is accepted exactly when it's the sign's own, and is in the directory.** The reason for a
-   refusal is true (`judge` in rules/notes.stet).
+   refusal is true (`judge_name`).
 6. **A sign counts as read exactly when her notes have its name for that coat of that wall.** Writing
    the name reads that sign and no other, and never erases another (`has_read`, `write`).
 7. **A year is recovered exactly when she has read the family's sign of that year, or dated that
@@ -148,7 +148,7 @@ answer, keeping her notes in the browser (see Limits), and finishing without a p
    same way** (`Highway`, `front_in`). That each highway's box has the best view of every year that
    has one, and is out of order, is only tested.
 10. **A photograph's true year is never ruled out, no other is ever accepted, and reading every sign
-    on its three walls leaves just that year** (`judge` in rules/dates.stet). A year is ruled out
+    on its three walls leaves just that year** (`judge_year`). A year is ruled out
     exactly when one of the three rules under "The photographs" says so, and the count of years left
     is right. A refusal cites only signs that she has read, and is true of them.
 11. **A photograph counts as dated exactly when her notes have the right year for it.** Dating one

@@ -1,18 +1,18 @@
 // The photograph that she has clipped to the chart, and trying a year for it. All this is kept
 // while she turns to another page of the notebook, or drives off to read a wall.
 import ./journal
-import ./rules/dates { Verdict, confirm, judge, read_year }
+import ./rules/dates { YearVerdict, confirm_year, judge_year, read_year }
 
 // Its place in the shoebox.
 pub var clipped: Size? = none
-var told: Verdict? = none
+var told: YearVerdict? = none
 pub var typed = ""
 
 pub live entered = read_year(@typed)
 
 // Once she reads a sign that changes the answer, the old one goes.
 pub live verdict = if @clipped is some(index)
-    and @told == judge(journal.road, journal.notebook, journal.road.shoebox[index], @entered) {
+    and @told == judge_year(journal.road, journal.notebook, journal.road.shoebox[index], @entered) {
   @told
 } else {
   none
@@ -35,7 +35,7 @@ pub fn enter(text: Str) {
 
 pub fn offer() {
   index = @clipped else return
-  @told = judge(journal.road, journal.notebook, journal.road.shoebox[index], @entered)
-  journal.date(confirm(journal.road, journal.notebook, index, @entered) else return)
+  @told = judge_year(journal.road, journal.notebook, journal.road.shoebox[index], @entered)
+  journal.date(confirm_year(journal.road, journal.notebook, index, @entered) else return)
   enter("")
 }

@@ -2,11 +2,11 @@
 import ./journal
 import ./notebook/notebook
 import ./rules/directory { as_lettered }
-import ./rules/notes { Verdict, confirm, judge }
+import ./rules/names { NameVerdict, confirm_name, judge_name }
 import ./rules/simulation { Place }
 import ./trip
 
-pub data Attempt { route: Int, place: Place, name: Text, verdict: Verdict }
+pub data Attempt { route: Int, place: Place, name: Text, verdict: NameVerdict }
 
 var latest: Attempt? = none
 
@@ -25,9 +25,9 @@ pub fn offer(typed: Str) {
   name = as_lettered(typed)
   if name.is_empty() or journal.has_read(trip.place) { return }
 
-  verdict = judge(journal.road, trip.place, name)
+  verdict = judge_name(journal.road, trip.place, name)
   @latest = Attempt { route: journal.road.number, place: trip.place, name, verdict }
-  sign = confirm(journal.road, trip.place, name) else return
+  sign = confirm_name(journal.road, trip.place, name) else return
   journal.write(sign)
 
   // Where the notebook is below the road, turning to it would scroll the wall out of sight.

@@ -4,7 +4,8 @@ import storage
 import ./rules/bars { bars_of }
 import ./rules/dates { Dated }
 import ./rules/highway { Highway, RouteNumber }
-import ./rules/notes { Confirmed, Notes }
+import ./rules/names { Confirmed }
+import ./rules/notes { Notes }
 import ./rules/simulation { Place }
 
 data Glovebox { route: RouteNumber = 54, notebooks: Map<Int, Notes> = Map() }

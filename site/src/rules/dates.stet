@@ -12,7 +12,7 @@ pub type Reason = was_open | not_built_yet | was_not_open
 // Why a year can't be a photograph's, going by the coats at these depths on one of its walls.
 pub data Objection { reason: Reason, lot: Size, depths: List<Size> }
 
-pub type Verdict = not_a_year | ruled_out(Objection) | undecided(allowed: Int) | right
+pub type YearVerdict = not_a_year | ruled_out(Objection) | undecided(allowed: Int) | right
 
 // The three rules, for one wall. Of a sign that she hasn't read, they use only the emblem, which
 // she can see on the wall.
@@ -70,7 +70,12 @@ spec fn is_fair(
 pub fn read_year(typed: Str) -> Year? { Year.of(try unicode.trim(typed).bytes.parse_digits(10)) }
 
 // Holds a year up against her notes. The photograph's own year is used only to see what it shows.
-pub fn judge(road: Highway, notes: Notes, photograph: Photograph, entered: Year?) -> Verdict {
+pub fn judge_year(
+  road: Highway,
+  notes: Notes,
+  photograph: Photograph,
+  entered: Year?,
+) -> YearVerdict {
   require road.shoebox.has(photograph)
   claim (result == :not_a_year) == (entered is none)
   claim if entered is some(year) {
@@ -178,17 +183,17 @@ proof fn walls_tell(road: Highway, notes: Notes, photograph: Photograph, year: I
   proof wall_tells(road, notes, photograph.lot + 2, photograph.year, year)
 }
 
-// Only `confirm` makes one, so whatever takes one can't be given a year that wasn't judged right.
+// Only `confirm_year` makes one, so whatever takes one has a year that was judged right.
 pub check Dated { pub route: Int, pub index: Size, pub year: Int }
 
-pub fn confirm(road: Highway, notes: Notes, index: Size, entered: Year?) -> Dated? {
+pub fn confirm_year(road: Highway, notes: Notes, index: Size, entered: Year?) -> Dated? {
   require index < road.shoebox.size
-  claim (result is not none) == (judge(road, notes, road.shoebox[index], entered) == :right)
+  claim (result is not none) == (judge_year(road, notes, road.shoebox[index], entered) == :right)
   claim if result is some(it) {
     it.route == road.number and it.index == index and it.year == road.shoebox[index].year
   }
 
-  if judge(road, notes, road.shoebox[index], entered) != :right { return none }
+  if judge_year(road, notes, road.shoebox[index], entered) != :right { return none }
   Dated { route: road.number, index, year: try entered }
 }
 
@@ -254,7 +259,7 @@ fn objection_at(road: Highway, notes: Notes, lot: Size, shown: Front, year: Int)
 }
 
 // A building is called by its place in the picture, since its mile would give that away.
-pub fn explain(road: Highway, photograph: Photograph, verdict: Verdict) -> Text {
+pub fn explain(road: Highway, photograph: Photograph, verdict: YearVerdict) -> Text {
   match verdict {
     :not_a_year => "That isn't a year from {first_year} to {last_year}."
     :undecided(allowed) => "Your notes still allow {allowed} years. Read more of these three walls."

@@ -5,7 +5,7 @@ import ./sample_notes { having_read, index_of }
 fn told(signs: [Place], true_year: Int, typed: Str) -> Text {
   road = Highway(54)
   photograph = road.shoebox[index_of(road, true_year)]
-  verdict = judge(road, having_read(road, signs), photograph, read_year(typed))
+  verdict = judge_year(road, having_read(road, signs), photograph, read_year(typed))
   if verdict == :right { "dated" } else { explain(road, photograph, verdict) }
 }
 
@@ -116,7 +116,7 @@ test "on every highway, verdicts follow the rules, and name no mile, year or unr
     for photograph in road.shoebox {
       allowed = plain_years(road, signs, photograph)
       for year in 1930..=1989 {
-        verdict = judge(road, notes, photograph, year)
+        verdict = judge_year(road, notes, photograph, year)
         if allowed.has(year) {
           expect verdict == if allowed.size == 1 { :right } else { :undecided(allowed.size) }
           continue
@@ -137,7 +137,7 @@ test "on every highway, reading its three walls dates each photograph" {
     road = Highway(number)
     for photograph in road.shoebox {
       walls = road.places().filter(sign => photograph.lot <= sign.lot <= photograph.lot + 2)
-      expect judge(road, having_read(road, walls), photograph, photograph.year) == :right
+      expect judge_year(road, having_read(road, walls), photograph, photograph.year) == :right
     }
   }
 }

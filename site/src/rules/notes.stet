@@ -5,7 +5,7 @@ import ./highway { Highway }
 import ./people { Chapter }
 import ./photographs { Photograph }
 import ./simulation { Place }
-import ./weathering { Remains, first_clash, fits, fresh_paint }
+import ./weathering { Remains, fits, fresh_paint }
 
 // A reading keeps the name, so that a note which doesn't match its wall counts for nothing.
 pub data Reading { lot: Size, depth: Size, name: Text }
@@ -17,51 +17,6 @@ pub Dating is Json
 
 pub data Notes { readings: List<Reading> = [], has_knocked: Bool = false, dates: List<Dating> = [] }
 pub Notes is Json
-
-pub type Verdict = right | unlisted | wrong_length | clash(at: Size)
-
-// Holds a name up against a sign. This goes only by what she can see herself: the surviving letters
-// and the directory. It never looks at the answer.
-pub fn judge(road: Highway, place: Place, name: Str) -> Verdict {
-  require road.has(place)
-  spec layer = road.layer(place)
-  spec is_listed = road.names().has(name)
-
-  // Her answer follows from the surviving letters and the directory.
-  claim (result == :right) == (is_listed and fits(layer.remains, name))
-
-  // No wrong name is accepted, and the right one is never refused.
-  claim (result == :right) == (is_listed and name == layer.stay.business.name)
-
-  // The reason that she's given is true.
-  claim (result == :unlisted) == not is_listed
-  claim (result == :wrong_length) == (is_listed and name.size != layer.stay.business.name.size)
-  claim if result is :clash(at) {
-    at < name.size and layer.remains[at] is not none and layer.remains[at] != some(name[at])
-  }
-
-  remains = road.layer(place).remains
-  if not road.names().has(name) { return :unlisted }
-  if remains.size != name.size { return :wrong_length }
-  if first_clash(remains, name) is some(at) { :clash(at) } else { :right }
-}
-
-// Only `confirm` makes one, so whatever takes one can't be given a name that wasn't judged right.
-pub check Confirmed { pub route: Int, pub place: Place, pub name: Text }
-
-pub fn confirm(road: Highway, place: Place, name: Str) -> Confirmed? {
-  require road.has(place)
-  claim (result is not none) == (judge(road, place, name) == :right)
-  claim if result is some(it) {
-    it.route == road.number and it.place == place and it.name == name
-  }
-
-  if judge(road, place, name) == :right {
-    Confirmed { route: road.number, place, name }
-  } else {
-    none
-  }
-}
 
 pub fn Notes.has_read(self, road: Highway, place: Place) -> Bool {
   require road.has(place)

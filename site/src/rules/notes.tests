@@ -3,18 +3,6 @@ import ./weathering { spell }
 // On Highway 54, the motel is the oldest sign on the third lot. It was open from 1952 to 1968.
 const motel = Place { lot: 2, depth: 0 }
 
-test "a wrong name is told why it's wrong" {
-  road = Highway(54)
-  expect spell(road.layer(motel).remains) == "M__AG_ L__G_"
-  expect judge(road, motel, "MIRAGE LODGE") == :right
-  expect judge(road, motel, "SUNSET LODGE") == :clash(0)
-  expect judge(road, motel, "VEGA CURIOS") == :wrong_length
-
-  // This fits the paint, but no such business was ever licensed.
-  expect judge(road, motel, "MANAGE LEDGE") == :unlisted
-  expect judge(road, motel, "") == :unlisted
-}
-
 test "finding the motel recovers just its years" {
   road = Highway(54)
   var notes = Notes {}
