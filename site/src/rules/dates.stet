@@ -1,4 +1,5 @@
-// Dating a photograph by the signs that she has read.
+// Dating a photograph by the signs that she has read. This file has the working code. Its claims
+// are in the terms of dates/specification.stet, so read that first.
 import unicode
 import ./building { Front, Year, first_year, last_year }
 import ./highway { Highway }
@@ -7,65 +8,14 @@ import ./photographs { Photograph, buildings_shown }
 import ./records { in_title_case }
 import ./simulation { Place }
 
+part dates/specification, dates/proofs, dates/wording
+
 pub type Reason = was_open | not_built_yet | was_not_open
 
 // Why a year can't be a photograph's, going by the coats at these depths on one of its walls.
 pub data Objection { reason: Reason, lot: Size, depths: List<Size> }
 
 pub type YearVerdict = not_a_year | ruled_out(Objection) | undecided(allowed: Int) | right
-
-// The three rules, for one wall. Of a sign that she hasn't read, they use only the emblem, which
-// she can see on the wall.
-spec fn rules_out(road: Highway, notes: Notes, lot: Size, shown: Front, year: Int) -> Bool {
-  layers = road.buildings[lot].layers
-  (any depth, layer in layers {
-    notes.has_read(road, Place { lot, depth })
-      and ((shown != :emblem(layer.stay.business.trade)
-          and layer.stay.first <= year <= layer.stay.last)
-        or (depth == 0 and year < layer.stay.first))
-  })
-    or (shown is :emblem(trade) and every depth, layer in layers {
-      if layer.stay.business.trade == trade {
-        notes.has_read(road, Place { lot, depth })
-          and not layer.stay.first <= year <= layer.stay.last
-      }
-    })
-}
-
-spec fn allows(road: Highway, notes: Notes, photograph: Photograph, year: Int) -> Bool {
-  every lot, building in road.buildings {
-    if photograph.lot <= lot < photograph.lot + 3 {
-      not rules_out(road, notes, lot, building.front_in(photograph.year), year)
-    }
-  }
-}
-
-// The objection names at least one sign and only those that she has read, and what it says is so.
-spec fn is_fair(
-  road: Highway,
-  notes: Notes,
-  objection: Objection,
-  shown: Front,
-  year: Int,
-) -> Bool {
-  (lot, depths) = (objection.lot, objection.depths)
-  layers = road.buildings[lot].layers
-  not depths.is_empty()
-    and (every depth in depths {
-      depth < layers.size and notes.has_read(road, Place { lot, depth })
-    })
-    and match objection.reason {
-      :was_open => every depth in depths {
-        stay = layers[depth].stay
-        stay.first <= year <= stay.last and shown != :emblem(stay.business.trade)
-      }
-      :not_built_yet => every depth in depths { depth == 0 and year < layers[depth].stay.first }
-      :was_not_open => every depth, layer in layers {
-        depths.has(depth) == (shown == :emblem(layer.stay.business.trade))
-          and not (depths.has(depth) and layer.stay.first <= year <= layer.stay.last)
-      }
-    }
-}
 
 pub fn read_year(typed: Str) -> Year? { Year.of(try unicode.trim(typed).bytes.parse_digits(10)) }
 
@@ -105,16 +55,7 @@ pub fn judge_year(
     result == :right
   }
 
-  // Her notes always allow the true year, and the three walls together rule out every other.
-  prove allows(road, notes, photograph, photograph.year)
-  prove every other in first_year..=last_year {
-    if has_read_walls(road, notes, photograph) and other != photograph.year {
-      not allows(road, notes, photograph, other)
-    }
-  } by {
-    // Any other year differs on one of the three walls, and that wall rules it out.
-    walls_tell(road, notes, photograph, other)
-  }
+  proof three_walls_leave_the_true_year(road, notes, photograph)
 
   year = entered else return :not_a_year
   if find_objection(road, notes, photograph, year) is some(objection) {
@@ -129,6 +70,20 @@ pub fn judge_year(
   }
 
   if allowed.size == 1 { :right } else { :undecided(allowed.size) }
+}
+
+// Only `confirm_year` makes one, so whatever takes one has a year that was judged right.
+pub check Dated { pub route: Int, pub index: Size, pub year: Int }
+
+pub fn confirm_year(road: Highway, notes: Notes, index: Size, entered: Year?) -> Dated? {
+  require index < road.shoebox.size
+  claim (result is not none) == (judge_year(road, notes, road.shoebox[index], entered) == :right)
+  claim if result is some(it) {
+    it.route == road.number and it.index == index and it.year == road.shoebox[index].year
+  }
+
+  if judge_year(road, notes, road.shoebox[index], entered) != :right { return none }
+  Dated { route: road.number, index, year: try entered }
 }
 
 fn allowed_years(road: Highway, notes: Notes, photograph: Photograph) -> List<Int> {
@@ -154,53 +109,6 @@ fn allowed_years(road: Highway, notes: Notes, photograph: Photograph) -> List<In
   }
 
   years
-}
-
-// A wall never rules out a year that looked as it's shown, and once it's all read, it rules out the
-// rest.
-proof fn wall_tells(road: Highway, notes: Notes, lot: Size, taken: Int, year: Int) {
-  require lot < road.buildings.size and road.buildings[lot].front_in(taken) != :unbuilt
-
-  spec shown = road.buildings[lot].front_in(taken)
-  claim not rules_out(road, notes, lot, shown, taken)
-  claim if road.buildings[lot].front_in(year) != shown
-      and every depth in 0..road.buildings[lot].layers.size {
-        notes.has_read(road, Place { lot, depth })
-      } {
-    rules_out(road, notes, lot, shown, year)
-  }
-}
-
-proof fn walls_tell(road: Highway, notes: Notes, photograph: Photograph, year: Int) {
-  require photographs.qualifies(road.buildings, photograph) and first_year <= year <= last_year
-  claim allows(road, notes, photograph, photograph.year)
-  claim if has_read_walls(road, notes, photograph) and year != photograph.year {
-    not allows(road, notes, photograph, year)
-  }
-
-  proof wall_tells(road, notes, photograph.lot, photograph.year, year)
-  proof wall_tells(road, notes, photograph.lot + 1, photograph.year, year)
-  proof wall_tells(road, notes, photograph.lot + 2, photograph.year, year)
-}
-
-// Only `confirm_year` makes one, so whatever takes one has a year that was judged right.
-pub check Dated { pub route: Int, pub index: Size, pub year: Int }
-
-pub fn confirm_year(road: Highway, notes: Notes, index: Size, entered: Year?) -> Dated? {
-  require index < road.shoebox.size
-  claim (result is not none) == (judge_year(road, notes, road.shoebox[index], entered) == :right)
-  claim if result is some(it) {
-    it.route == road.number and it.index == index and it.year == road.shoebox[index].year
-  }
-
-  if judge_year(road, notes, road.shoebox[index], entered) != :right { return none }
-  Dated { route: road.number, index, year: try entered }
-}
-
-spec fn has_read_walls(road: Highway, notes: Notes, photograph: Photograph) -> Bool {
-  every lot in photograph.lot..photograph.lot + 3 {
-    every depth in 0..road.buildings[lot].layers.size { notes.has_read(road, Place { lot, depth }) }
-  }
 }
 
 fn find_objection(road: Highway, notes: Notes, photograph: Photograph, year: Int) -> Objection? {
@@ -256,30 +164,4 @@ fn objection_at(road: Highway, notes: Notes, lot: Size, shown: Front, year: Int)
   )
   if alike.is_empty() or not is_outside { return none }
   Objection { reason: :was_not_open, lot, depths: alike }
-}
-
-// A building is called by its place in the picture, since its mile would give that away.
-pub fn explain(road: Highway, photograph: Photograph, verdict: YearVerdict) -> Text {
-  match verdict {
-    :not_a_year => "That isn't a year from {first_year} to {last_year}."
-    :undecided(allowed) => "Your notes still allow {allowed} years. Read more of these three walls."
-    :right => ""
-    :ruled_out(objection) => {
-      building = road.buildings[objection.lot]
-      names =
-        objection.depths.map(depth => in_title_case(building.layers[depth].stay.business.name))
-      where_it_is = "the building {photographs.position(objection.lot - photograph.lot)}"
-      shown = match building.front_in(photograph.year) {
-        :emblem(trade) => "as {trade.with_article()}"
-        else => "empty"
-      }
-
-      match objection.reason {
-        :was_open => "No: {names[0]} was open then, in {where_it_is}, which is shown {shown}."
-        :not_built_yet => "No: {where_it_is} wasn't up yet. Its first sign, {names[0]}, came later."
-        :was_not_open => "No: {where_it_is} is shown {shown}. That can only be "
-          + "{names.join(" or ")}, which wasn't there then."
-      }
-    }
-  }
 }

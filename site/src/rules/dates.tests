@@ -73,7 +73,7 @@ test "a sign rules out its own years where the building is shown empty, or with 
     == "No: Mirage Lodge was open then, in the building on the right, which is shown as a curio shop."
 }
 
-// The ticket's three rules, a sign at a time.
+// A plain model of the three rules in README.md, which strikes out years a sign at a time.
 fn plain_years(road: Highway, signs: [Place], photograph: Photograph) -> List<Int> {
   var years = List.filled_by(60, offset => 1930 + offset)
   for lot in photograph.lot..photograph.lot + 3 {
