@@ -1,8 +1,31 @@
 import test_tabs { css, open_blank_tab, open_tab, wait }
-import ./helpers { are_just, read_sign, resume, rubbing, set_out, stop_at }
+import ./helpers {
+  are_just, guess, mile_in_car, read_sign, relit_year, resume, rubbing, set_out, stop_at, verdict,
+}
 import ./rules/highway { Highway }
 import ./scene/lettering
 import ./scene/roofs
+
+test "the example in README.md runs as shown" with test_tabs {
+  tab = set_out()
+  expect tab.is_visible("HIGHWAY 54") and mile_in_car(tab) == "Mile 1"
+  expect tab.has_text(
+    css(".lead"),
+    "Find the Mirage Lodge. Motels were built under a row of gables",
+  )
+  for _ in 0..2 { tab.click("East") }
+
+  expect mile_in_car(tab) == "Mile 3" and tab.is_visible("Row of gables · 3 coats of paint")
+  tab.click("Stop and look")
+  expect rubbing(tab) == "V_GA _UR__S"
+  tab.click("Oldest coat")
+  expect rubbing(tab) == "M__AG_ L__G_" and tab.is_visible("The emblem of a motel")
+  guess(tab, "mirage lodge")
+  expect rubbing(tab) == "MIRAGE LODGE"
+  expect verdict(tab).starts_with("Anton and Pearl Haddad, 1952–1968.")
+  tab.click("Relight 1960")
+  expect relit_year(tab) == "1960" and tab.is_visible("The boom years · 4,200 cars a day · 8 open")
+}
 
 test "the strip has ten buildings, each under its own roof" with test_tabs {
   tab = open_tab("/")
