@@ -12,7 +12,7 @@ and the tests also need Chromium. Run these from this folder:
 
     stet run --watch                   # serves the page at http://127.0.0.1:8080
     stet prove --thorough              # proves the claims
-    stet test --thorough --scripts     # runs every test, in about three minutes
+    stet test --thorough --scripts     # runs every test, which takes some minutes
 
 ## An example
 
